@@ -1,0 +1,16 @@
+# Notes
+
+## Open questions about the spec
+- **Does an overdue reserve get a reserve too?** Here, yes, unless the project already holds three scores. A new judge would rank below those three, so their score could never count.
+- **What if a project holds three scores at shutdown, but an earlier judge could still reply?** Here it's unfinished, so it's reported as incomplete with all of its scores.
+- **What if one of a project's first three judges has a conflict with it?** The spec only bars reserves. Here the round is refused before anything is sent, so that the organizer can mend it.
+- **May a judge change a score?** Here, no. Messages can overtake each other, so the first score to arrive stands.
+
+## Rules that must always hold
+1. A project closes with exactly three scores, from the earliest-assigned judges who answered by its cutoff, whatever order their replies came in.
+2. A project closes before its cutoff only if no outstanding reply could change those three.
+3. A late score is accepted until the cutoff, and none is accepted after it.
+4. Nobody judges a project that they have a conflict with, or judges one twice.
+5. Each overdue judge gets one reserve, at the next rank, if one is eligible and could still count.
+6. An assignment is sent again until it's acknowledged, scored or its project is finished.
+7. Every project is reported once. One that's short at its cutoff, or unfinished at shutdown, is reported as incomplete with every score that it got.
