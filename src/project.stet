@@ -1,0 +1,171 @@
+// One project's panel of judges, and the rules that choose its three scores. It uses no ports. A
+// time here is how long after the start of the round something happens.
+import json { Json }
+
+pub const scores_needed = 3
+
+pub type Progress = unacknowledged | acknowledged | scored(points: Int)
+
+// One judge's place on a panel.
+pub data Seat { judge: Text, progress: Progress = :unacknowledged }
+
+pub type Status = open | closed | incomplete
+
+// What became of a score that a judge sent.
+pub type Verdict = recorded | already_scored | too_late | not_assigned
+
+pub data Score { rank: Int, judge: Text, points: Int }
+pub data Report { project: Text, status: Status, scores: List<Score> }
+pub Report is Json
+
+// `seats` is in the order assigned, so a judge's rank is their position plus one.
+pub type Project {
+  pub readonly name: Text,
+  pub readonly cutoff: Duration,
+  pub readonly conflicts: List<Text>,
+  pub readonly seats: List<Seat>,
+  pub readonly status: Status = :open,
+}
+  claim @seats.size >= scores_needed
+
+  // Nobody judges a project that they have a conflict with, or judges it twice.
+  claim every seat in @seats { not @conflicts.has(seat.judge) }
+  claim every later in 0..@seats.size {
+    every earlier in 0..later { @seats[earlier].judge != @seats[later].judge }
+  }
+
+  claim if @status is :closed { scores_held(@seats) >= 3 }
+
+spec fn scores_held(seats: [Seat]) -> Int { seats.count(seat => seat.progress is :scored(_)) }
+
+pub type PanelError = repeated(judge: Text) | conflicted(judge: Text)
+
+pub fn Project.new(name: Str, judges: [Text; 3], conflicts: [Text], cutoff: Duration) -> Project {
+  claim if succeeds {
+    result.name == name
+      and result.cutoff == cutoff
+      and result.conflicts == conflicts
+      and result.status is :open
+      and result.seats.size == 3
+      and every at in 0..3 { result.seats[at].judge == judges[at] }
+  }
+
+  [first, second, third] = judges
+  if first == second or first == third { fail PanelError.repeated(first) }
+  if second == third { fail PanelError.repeated(second) }
+  if judges.first_where(judge => conflicts.has(judge)) is some(judge) {
+    fail PanelError.conflicted(judge)
+  }
+
+  Project { name, cutoff, conflicts, seats: judges.map(judge => Seat { judge }) }
+}
+
+fn Seat.is_scored(self) -> Bool { @progress is :scored(_) }
+
+fn Project.find_seat(self, judge: Str) -> Size? { @seats.find_where(seat => seat.judge == judge) }
+
+// A reply at the very moment of the cutoff is still in time.
+fn Project.is_accepting(self, now: Duration) -> Bool { @status is :open and now <= @cutoff }
+
+fn Project.has_enough_scores(self) -> Bool {
+  @seats.count(seat => seat.is_scored()) >= scores_needed
+}
+
+// Any of the first three judges would displace a reserve, and nobody can displace them. So the
+// choice is certain exactly when all three have answered.
+fn Project.is_decided(self) -> Bool { @seats[..scores_needed].all(seat => seat.is_scored()) }
+
+pub fn Project.record_score(edit self, judge: Str, points: Int, now: Duration) -> Verdict {
+  // A judge's first score is accepted until the cutoff, however overdue it is, and never after.
+  claim (result is :recorded)
+    == old (@status is :open
+      and now <= @cutoff
+      and any seat in @seats { seat.judge == judge and seat.progress is not :scored(_) })
+  claim if result is not :recorded { self == old self }
+
+  // It goes to that judge's seat, and no other seat changes.
+  claim @seats.size == old @seats.size
+  claim if result is :recorded {
+    every at, seat in old @seats {
+      @seats[at]
+        == if seat.judge == judge { Seat { ..seat, progress: :scored(points) } } else { seat }
+    }
+  }
+
+  // The project closes early only when none of its first three judges is outstanding.
+  claim if result is :recorded {
+    @status == if every at in 0..3 { @seats[at].progress is :scored(_) } { :closed } else { :open }
+  }
+
+  at = @find_seat(judge) else return :not_assigned
+  if @seats[at].is_scored() { return :already_scored }
+  if not @is_accepting(now) { return :too_late }
+
+  @seats[at].progress = :scored(points)
+  if @is_decided() { @status = :closed }
+  :recorded
+}
+
+pub fn Project.apply_cutoff(edit self, now: Duration) {
+  claim @seats == old @seats
+  claim @status
+    == if old @status is not :open or now <= @cutoff {
+      old @status
+    } else if scores_held(@seats) >= 3 {
+      :closed
+    } else {
+      :incomplete
+    }
+
+  if @status is :open and now > @cutoff {
+    @status = if @has_enough_scores() { :closed } else { :incomplete }
+  }
+}
+
+// Says that these are real scores from these seats, in order of rank.
+spec fn are_ranked_scores(scores: [Score], seats: [Seat]) -> Bool {
+  (every score in scores {
+    1 <= score.rank <= seats.size
+      and seats[score.rank - 1].judge == score.judge
+      and seats[score.rank - 1].progress == :scored(score.points)
+  })
+    and every later in 0..scores.size {
+      every earlier in 0..later { scores[earlier].rank < scores[later].rank }
+    }
+}
+
+// Says that no judge up to this rank has a score that's left out.
+spec fn has_all_up_to(rank: Int, scores: [Score], seats: [Seat]) -> Bool {
+  every at, seat in seats {
+    if at < rank and seat.progress is :scored(_) {
+      any score in scores { score.rank == at + 1 }
+    }
+  }
+}
+
+pub fn Project.report(self) -> Report {
+  claim result.project == @name and result.status == @status
+  claim are_ranked_scores(result.scores, @seats)
+
+  // A closed project has three scores, and nobody who answered is passed over for a later judge.
+  // Any other project keeps every score.
+  claim if @status is :closed {
+    result.scores.size == 3 and has_all_up_to(result.scores[2].rank, result.scores, @seats)
+  } else {
+    has_all_up_to(@seats.size, result.scores, @seats)
+  }
+
+  var scores = List<Score>()
+  for at, seat in @seats {
+    invariant scores.size == scores_held(@seats[..at])
+    invariant every score in scores { score.rank <= at }
+    invariant are_ranked_scores(scores, @seats) and has_all_up_to(at, scores, @seats)
+
+    if seat.progress is :scored(points) {
+      scores.push(Score { rank: at + 1, judge: seat.judge, points })
+    }
+  }
+
+  if @status is :closed { scores.truncate(scores_needed) }
+  Report { project: @name, status: @status, scores }
+}
