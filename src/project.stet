@@ -6,8 +6,20 @@ pub const scores_needed = 3
 
 pub type Progress = unacknowledged | acknowledged | scored(points: Int)
 
-// One judge's place on a panel.
-pub data Seat { judge: Text, progress: Progress = :unacknowledged }
+// One judge's place on a panel. The judge is overdue after `due`, and `is_handled` says that a
+// reserve has been looked for since then.
+pub data Seat {
+  judge: Text,
+  due: Duration,
+  progress: Progress = :unacknowledged,
+  is_handled: Bool = false,
+}
+
+// The reserves in the organizer's order, each with how many assignments they have yet to score.
+pub type Reserves = Map<Text, Int>
+
+// A judge who became overdue, and the reserve who was added, unless none was eligible.
+pub data Handover { project: Text, overdue: Text, reserve: Text? }
 
 pub type Status = open | closed | incomplete
 
@@ -22,6 +34,7 @@ pub Report is Json
 pub type Project {
   pub readonly name: Text,
   pub readonly cutoff: Duration,
+  pub readonly answer_within: Duration,
   pub readonly conflicts: List<Text>,
   pub readonly seats: List<Seat>,
   pub readonly status: Status = :open,
@@ -36,11 +49,31 @@ pub type Project {
 
   claim if @status is :closed { scores_held(@seats) >= 3 }
 
+  // A finished project never changes.
+  claim every method {
+    if old @status is not :open { self == old self }
+  }
+
+  // No judge loses their rank or their score, and the project's terms stay as they were.
+  claim every method {
+    @seats.size >= old @seats.size and every at, seat in old @seats {
+      @seats[at].judge == seat.judge
+        and if seat.progress is :scored(_) { @seats[at].progress == seat.progress }
+    }
+  }
+  claim every method { @conflicts == old @conflicts and @cutoff == old @cutoff }
+
 spec fn scores_held(seats: [Seat]) -> Int { seats.count(seat => seat.progress is :scored(_)) }
 
 pub type PanelError = repeated(judge: Text) | conflicted(judge: Text)
 
-pub fn Project.new(name: Str, judges: [Text; 3], conflicts: [Text], cutoff: Duration) -> Project {
+pub fn Project.new(
+  name: Str,
+  judges: [Text; 3],
+  conflicts: [Text],
+  cutoff: Duration,
+  answer_within: Duration,
+) -> Project {
   claim if succeeds {
     result.name == name
       and result.cutoff == cutoff
@@ -57,7 +90,8 @@ pub fn Project.new(name: Str, judges: [Text; 3], conflicts: [Text], cutoff: Dura
     fail PanelError.conflicted(judge)
   }
 
-  Project { name, cutoff, conflicts, seats: judges.map(judge => Seat { judge }) }
+  seats = judges.map(judge => Seat { judge, due: answer_within })
+  Project { name, cutoff, answer_within, conflicts, seats }
 }
 
 fn Seat.is_scored(self) -> Bool { @progress is :scored(_) }
@@ -104,6 +138,80 @@ pub fn Project.record_score(edit self, judge: Str, points: Int, now: Duration) -
   @seats[at].progress = :scored(points)
   if @is_decided() { @status = :closed }
   :recorded
+}
+
+// Once there are three scores, a new judge would rank below them all and could never count.
+fn Project.can_use_reserve(self, now: Duration) -> Bool {
+  @status is :open and now < @cutoff and not @has_enough_scores()
+}
+
+fn Seat.is_watched(self) -> Bool { not @is_scored() and not @is_handled }
+
+spec fn is_eligible(judge: Text, conflicts: [Text], seats: [Seat]) -> Bool {
+  not conflicts.has(judge) and every seat in seats { seat.judge != judge }
+}
+
+// Returns the least busy of the eligible reserves, and the first listed if there's a tie.
+fn Project.choose_reserve(self, reserves: Reserves) -> Text? {
+  claim if result is some(chosen) {
+    reserves.has(chosen) and is_eligible(chosen, @conflicts, @seats)
+  } else {
+    every judge, _ in reserves { not is_eligible(judge, @conflicts, @seats) }
+  }
+
+  var chosen: Text? = none, least_unscored = 0
+  for judge, unscored in reserves {
+    if chosen is not none and unscored >= least_unscored { continue }
+    if @conflicts.has(judge) or @find_seat(judge) is not none { continue }
+    chosen = judge
+    least_unscored = unscored
+  }
+
+  chosen
+}
+
+// Deals with one overdue judge, or returns none if there are no more.
+pub fn Project.hand_over(edit self, reserves: Reserves, now: Duration) -> Handover? {
+  claim (result is not none)
+    == old (@status is :open and now < @cutoff and scores_held(@seats) < 3 and any seat in @seats {
+      now > seat.due and seat.progress is not :scored(_) and not seat.is_handled
+    })
+
+  claim if result is none { self == old self }
+  claim @status == old @status
+
+  // That judge is marked, so that they never get a second reserve. Nothing else about them changes.
+  claim if result is some(handover) {
+    every at, seat in old @seats {
+      if seat.judge == handover.overdue {
+        now > seat.due
+          and seat.progress is not :scored(_)
+          and not seat.is_handled
+          and @seats[at] == Seat { ..seat, is_handled: true }
+      } else {
+        @seats[at] == seat
+      }
+    }
+  }
+
+  // A reserve is added at the next rank, unless nobody is eligible.
+  claim if result is some(handover) {
+    if handover.reserve is some(reserve) {
+      reserves.has(reserve)
+        and @seats.size == old @seats.size + 1
+        and @seats[old @seats.size] == Seat { judge: reserve, due: now + @answer_within }
+    } else {
+      @seats.size == old @seats.size
+        and every judge, _ in reserves { not is_eligible(judge, @conflicts, old @seats) }
+    }
+  }
+
+  if not @can_use_reserve(now) { return none }
+  at = try @seats.find_where(seat => seat.is_watched() and now > seat.due)
+  reserve = @choose_reserve(reserves)
+  @seats[at].is_handled = true
+  if reserve is some(judge) { @seats.push(Seat { judge, due: now + @answer_within }) }
+  Handover { project: @name, overdue: @seats[at].judge, reserve }
 }
 
 pub fn Project.apply_cutoff(edit self, now: Duration) {
