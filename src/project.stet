@@ -109,6 +109,32 @@ fn Project.has_enough_scores(self) -> Bool {
 // choice is certain exactly when all three have answered.
 fn Project.is_decided(self) -> Bool { @seats[..scores_needed].all(seat => seat.is_scored()) }
 
+pub fn Project.needs_sending(self, judge: Str, now: Duration) -> Bool {
+  claim result
+    == (@status is :open
+      and now <= @cutoff
+      and any seat in @seats { seat.judge == judge and seat.progress is :unacknowledged })
+
+  @is_accepting(now) and @find_seat(judge) is some(at) and @seats[at].progress is :unacknowledged
+}
+
+pub fn Project.acknowledge(edit self, judge: Str) {
+  claim @status == old @status and @seats.size == old @seats.size
+  claim every at, seat in old @seats {
+    @seats[at]
+      == if @status is :open and seat.judge == judge and seat.progress is :unacknowledged {
+        Seat { ..seat, progress: :acknowledged }
+      } else {
+        seat
+      }
+  }
+
+  at = @find_seat(judge) else return
+  if @status is :open and @seats[at].progress is :unacknowledged {
+    @seats[at].progress = :acknowledged
+  }
+}
+
 pub fn Project.record_score(edit self, judge: Str, points: Int, now: Duration) -> Verdict {
   // A judge's first score is accepted until the cutoff, however overdue it is, and never after.
   claim (result is :recorded)
@@ -228,6 +254,19 @@ pub fn Project.apply_cutoff(edit self, now: Duration) {
   if @status is :open and now > @cutoff {
     @status = if @has_enough_scores() { :closed } else { :incomplete }
   }
+}
+
+// Returns the last moment at which nothing is overdue or cut off, or none if the project is
+// finished.
+pub fn Project.next_deadline(self) -> Duration? {
+  if @status is not :open { return none }
+
+  var deadline = @cutoff
+  for seat in @seats {
+    if seat.is_watched() and @can_use_reserve(seat.due) { deadline = min(deadline, seat.due) }
+  }
+
+  deadline
 }
 
 // Says that these are real scores from these seats, in order of rank.

@@ -1,0 +1,82 @@
+// The whole round: every project, and the work that each judge has been given. It uses no ports.
+import ./project { Handover, Project, Report, Reserves, Verdict }
+
+pub type Round {
+  projects: Map<Text, Project>,
+  reserves: Reserves,
+  // For each judge, the projects that their tablet's task hasn't taken yet.
+  new_assignments: Map<Text, Deque<Text>> = Map(),
+  // The reports of finished projects that haven't been taken yet.
+  reports: Deque<Report> = Deque(),
+}
+
+pub fn Round.new(projects: [Project], reserves: [Text]) -> Round {
+  var round = Round {
+    projects: Map.of(projects, entry => (entry.name, entry)),
+    reserves: Map.of(reserves, judge => (judge, 0)),
+  }
+
+  for entry in projects {
+    for seat in entry.seats { round.assign(seat.judge, entry.name) }
+  }
+
+  round
+}
+
+fn Round.assign(edit self, judge: Str, name: Str) {
+  @new_assignments.get_or_insert(judge, Deque()).push_back(name)
+  if edit @reserves.get(judge) is some(unscored) { unscored += 1 }
+}
+
+pub fn Round.take_assignment(edit self, judge: Str) -> Text? {
+  edit waiting = @new_assignments.get(judge) else return none
+  waiting.pop_front()
+}
+
+pub fn Round.needs_sending(self, name: Str, judge: Str, now: Duration) -> Bool {
+  @projects.get(name) is some(entry) and entry.needs_sending(judge, now)
+}
+
+pub fn Round.acknowledge(edit self, name: Str, judge: Str) {
+  if edit @projects.get(name) is some(entry) { entry.acknowledge(judge) }
+}
+
+pub fn Round.record_score(edit self, name: Str, judge: Str, points: Int, now: Duration) -> Verdict {
+  edit entry = @projects.get(name) else return :not_assigned
+  verdict = entry.record_score(judge, points, now)
+  if verdict is :recorded {
+    if entry.status is not :open { @reports.push_back(entry.report()) }
+    if edit @reserves.get(judge) is some(unscored) { unscored -= 1 }
+  }
+
+  verdict
+}
+
+// Finishes the projects whose cutoff has passed, and adds reserves for judges who are overdue.
+pub fn Round.advance(edit self, now: Duration) -> List<Handover> {
+  due = @projects.filter_map((name, entry) => {
+    if entry.next_deadline() is some(deadline) and now > deadline { copy name } else { none }
+  })
+
+  var handovers = List<Handover>()
+  for name in due {
+    while @projects[name].hand_over(@reserves, now) is some(handover) {
+      if handover.reserve is some(judge) { @assign(judge, name) }
+      handovers.push(handover)
+    }
+
+    edit entry = @projects[name]
+    entry.apply_cutoff(now)
+    if entry.status is not :open { @reports.push_back(entry.report()) }
+  }
+
+  handovers
+}
+
+// Returns the time after which `advance` has work to do, or none if every project is finished. A
+// reply never brings it forward.
+pub fn Round.next_deadline(self) -> Duration? {
+  @projects.filter_map((_, entry) => entry.next_deadline()).min()
+}
+
+pub fn Round.take_report(edit self) -> Report? { @reports.pop_front() }
