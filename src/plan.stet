@@ -1,0 +1,91 @@
+// The organizer's round file, which is checked as a whole before anything is sent.
+import json { Json }
+import settings
+import system
+import time
+import ./project { Project }
+
+// Even if every byte has to be escaped, a message with two such names fits in one datagram.
+type Name = Text where 1 <= it.size <= 5000
+
+type Seconds = time.Seconds where it > 0s, "must be more than 0"
+
+data RoundFile is Json {
+  answer_within_seconds: Seconds,
+  resend_every_seconds: Seconds = 2s,
+  judges: List<JudgeEntry>,
+  reserves: List<Text>,
+  projects: List<ProjectEntry>,
+}
+
+data JudgeEntry { name: Name, tablet: system.Setting }
+
+// `conflicts` has no default, so that leaving it out can't pass for having none.
+data ProjectEntry { name: Name, judges: [Text; 3], conflicts: List<Text>, cutoff_seconds: Seconds }
+
+pub data Tablet { judge: Text, address: settings.Peer }
+
+pub data Plan {
+  resend_every: Duration,
+  tablets: List<Tablet>,
+  reserves: List<Text>,
+  projects: List<Project>,
+}
+
+pub type Mistake =
+  | repeated_judge(Text)
+  | repeated_project(Text)
+  | bad_address(judge: Text)
+  | unknown_reserve(Text)
+  | unknown_judge(name: Text, judge: Text)
+  | bad_panel(name: Text, project.PanelError)
+
+Mistake is Shown {
+  fn text(self) -> LogLine {
+    match self {
+      :repeated_judge(judge) => "there are two judges named {judge}"
+      :repeated_project(name) => "there are two projects named {name}"
+      :bad_address(judge) => "the tablet of {judge} isn't HOST:PORT"
+      :unknown_reserve(judge) => "the reserve {judge} isn't among the judges"
+      :unknown_judge(name, judge) => "project {name}: {judge} isn't among the judges"
+      :bad_panel(name, :repeated(judge)) => "project {name}: {judge} is assigned twice"
+      :bad_panel(name, :conflicted(judge)) =>
+        "project {name}: {judge} is assigned, but has a conflict"
+    }
+  }
+}
+
+// Call this inside `settings.load`, since the file names hosts.
+pub fn read(path: Path) -> Plan {
+  file = settings.read_json<RoundFile>(path)
+
+  var judges = Set<Text>(), tablets = List<Tablet>()
+  for judge in file.judges {
+    if not judges.add(judge.name) { fail Mistake.repeated_judge(judge.name) }
+    address = settings.parse_peer(judge.tablet) else fail Mistake.bad_address(judge.name)
+    tablets.push(Tablet { judge: judge.name, address })
+  }
+
+  for judge in file.reserves {
+    if not judges.has(judge) { fail Mistake.unknown_reserve(judge) }
+  }
+
+  var names = Set<Text>(), projects = List<Project>()
+  for entry in file.projects {
+    if not names.add(entry.name) { fail Mistake.repeated_project(entry.name) }
+    projects.push(entry.to_project(judges, file.answer_within_seconds))
+  }
+
+  Plan { resend_every: file.resend_every_seconds, tablets, reserves: file.reserves, projects }
+}
+
+fn ProjectEntry.to_project(self, known_judges: Set<Text>, answer_within: Duration) -> Project {
+  // A misspelled conflict would otherwise leave the real judge free to be assigned.
+  for judge in @conflicts + @judges {
+    if not known_judges.has(judge) { fail Mistake.unknown_judge(@name, judge) }
+  }
+
+  Project.new(@name, @judges, @conflicts, @cutoff_seconds, answer_within) catch e {
+    fail Mistake.bad_panel(@name, e)
+  }
+}
