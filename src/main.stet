@@ -5,6 +5,7 @@ import cli
 import io
 import settings
 import ./plan
+import ./worker
 
 // Collects judges' scores from their tablets, and prints a line of JSON for each project.
 data Options { round_file: cli.File }
@@ -17,6 +18,7 @@ fn main() -> u8 {
     return io.report(2, "collect: {e}")
   }
 
-  Log.line("the round has {round_plan.projects.size.with_noun("project", "projects")}")
-  0
+  outcome = worker.run(round_plan) catch e { return io.report(3, "collect: output was lost: {e}") }
+  Log.line("{outcome.closed} closed, {outcome.incomplete} incomplete")
+  if outcome.incomplete == 0 { 0 } else { 1 }
 }

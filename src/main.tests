@@ -1,5 +1,8 @@
 // These tests run the real main on a simulated machine.
-import server/scenarios { CommandResult, run_command, write_file }
+import json
+import server/scenarios {
+  HostProcess, run_command, start_command, udp_listen_at, wait, write_bytes, write_file,
+}
 
 const round_file = `
   {
@@ -54,5 +57,101 @@ test "a round file of the wrong shape is refused" with scenarios {
     expect refusal(`, "cy"]`, "]").contains("judges has the wrong number of items")
     expect refusal("180", "0").contains("cutoff_seconds: must be more than 0")
     expect run_command("missing.json").exit_code == 2
+  })
+}
+
+// Switches on the tablets, and starts the worker.
+fn start_round() -> HostProcess {
+  udp_listen_at("ann", 7001)
+  udp_listen_at("bo", 7002)
+  udp_listen_at("cy", 7003)
+  udp_listen_at("zed", 7004)
+  udp_listen_at("ray", 7005)
+  start_command("round.json")
+}
+
+// Returns the next message that the tablet gets, or "" if none comes in time.
+fn next_message(judge: Str, timeout: Duration = 1s) -> Text { write_bytes(judge, "", timeout).body }
+
+fn assignment(judge: Str) -> Text {
+  `{"type":"assignment","project":"volcano","judge":"` + judge + `"}`
+}
+
+fn accept(judge: Str) {
+  expect next_message(judge) == assignment(judge)
+  _ = write_bytes(judge, `{"type":"ack","project":"volcano"}`, 1ms)
+}
+
+// Sends a score, and returns the verdict on its receipt.
+fn score(judge: Str, points: Int, name: Str = "volcano") -> Text {
+  message = json.object().put("type", "score").put("project", name).put("points", points).finish()
+  write_bytes(judge, message, 1s).text_at("verdict")
+}
+
+fn report(status: Str, scores: [(Int, Str, Int)]) -> Text {
+  items = scores.map(
+    ((rank, judge, points)) => "\{\"rank\":{rank},\"judge\":\"{judge}\",\"points\":{points}}"
+  )
+  "\{\"project\":\"volcano\",\"status\":\"{status}\",\"scores\":[{items.join(",")}]}\n"
+}
+
+test "a project closes as soon as its first three judges have scored" with scenarios {
+  with_round(() => {
+    process = start_round()
+    for judge in ["ann", "bo", "cy"] { accept(judge) }
+    expect score("cy", 70) == "recorded" and score("ann", 90) == "recorded"
+    expect score("bo", 80) == "recorded"
+    expect process.wait_for_exit(1s) == 0
+    expect process.stdout() == report("closed", [(1, "ann", 90), (2, "bo", 80), (3, "cy", 70)])
+  })
+}
+
+test "an assignment is resent until it's acknowledged" with scenarios {
+  with_round(() => {
+    _ = start_round()
+    for _ in 0..3 {
+      expect next_message("ann") == assignment("ann")
+      expect next_message("ann", 4500ms) == ""
+    }
+
+    accept("ann")
+    expect next_message("ann", 30s) == ""
+  })
+}
+
+test "a reserve's score counts only if the overdue judge misses the cutoff" with scenarios {
+  with_round(() => {
+    process = start_round()
+    for judge in ["ann", "bo", "cy"] { accept(judge) }
+    expect score("bo", 80) == "recorded" and score("cy", 70) == "recorded"
+    expect next_message("ray", 59s) == ""
+    accept("ray")
+    expect score("ray", 60) == "recorded"
+    expect next_message("zed", 118s) == "" and process.stdout() == ""
+
+    expected = if each(true, false) {
+      expect score("ann", 90) == "recorded"
+      report("closed", [(1, "ann", 90), (2, "bo", 80), (3, "cy", 70)])
+    } else {
+      report("closed", [(2, "bo", 80), (3, "cy", 70), (4, "ray", 60)])
+    }
+
+    expect process.wait_for_exit(2s) == 0 and process.stdout() == expected
+  })
+}
+
+test "repeats, strangers and nonsense change nothing, and a short project keeps its scores"
+    with scenarios {
+  with_round(() => {
+    process = start_round()
+    accept("bo")
+    for nonsense in ["oops", `{"type":"score","project":"volcano","points":"x"}`] {
+      expect write_bytes("bo", nonsense, 1s).body == ""
+    }
+
+    expect score("bo", 80) == "recorded" and score("bo", 10) == "already_scored"
+    expect score("bo", 10, "magnets") == "not_assigned"
+    expect process.wait_for_exit(4m) == 1
+    expect process.stdout() == report("incomplete", [(2, "bo", 80)])
   })
 }

@@ -1,0 +1,121 @@
+// The link to one judge's tablet. Each message is one UDP datagram of JSON, which may be lost,
+// repeated or overtaken. Each link has its own socket, which hears only from that tablet, so the
+// socket says which judge a reply is from.
+import json { Json }
+import net
+import tasks
+import ./desk { Desk, RoundClock }
+import ./plan { Tablet }
+import ./project { Verdict }
+
+const max_datagram_bytes = 65_536
+
+// A reserve may get hundreds of assignments at once, which would overflow a tablet's buffer.
+const pause_between_sends = 1ms
+
+type ToTablet = assignment(Assignment) | receipt(Receipt)
+data Assignment { project: Text, judge: Text }
+data Receipt { project: Text, judge: Text, verdict: Verdict }
+ToTablet is Json { tag = :member("type") }
+
+type FromTablet = ack(Ack) | score(Score)
+data Ack { project: Text }
+data Score { project: Text, points: Int }
+FromTablet is Json { tag = :member("type") }
+
+type Link { judge: Text, socket: net.Socket, clock: RoundClock, resend_every: Duration }
+
+// Talks to the tablet until the task is canceled.
+pub fn serve(tablet: Tablet, clock: RoundClock, resend_every: Duration) {
+  socket = open_socket(tablet, resend_every) else return
+  link = Link { judge: tablet.judge, socket, clock, resend_every }
+  tasks.all(() => link.send_assignments(), () => link.receive_replies())
+}
+
+// A tablet's name may not resolve until it joins the network, so this tries until it's canceled.
+fn open_socket(tablet: Tablet, retry_every: Duration) -> net.Socket? {
+  var has_warned = false
+  loop {
+    reason: LogLine = match Udp.connect(tablet.address.host, tablet.address.port) {
+      :ok(socket) => return socket
+      :canceled => return none
+      :refused(cause) => "{cause}"
+      :denied => "it isn't allowed"
+      :too_many => "too many sockets are open"
+      :timed_out | :malformed => "its name couldn't be looked up"
+    }
+
+    if not has_warned {
+      Log.line("can't reach the tablet of {tablet.judge} yet: {reason}")
+    }
+
+    has_warned = true
+    if tasks.sleep(retry_every) is not :woke { return none }
+  }
+}
+
+// A send that fails is like a datagram that's lost. The assignment is sent again, and a tablet
+// without a receipt repeats its score.
+fn Link.send(self, message: ToTablet) { _ = Udp.write(@socket, json.encode(message)) }
+
+data Resend { project: Text, at: Duration }
+
+fn Link.send_assignments(self) {
+  var resends = Deque<Resend>()  // The soonest is first, since they all wait equally long.
+  while @wait_for_turn(edit resends) is some(name) {
+    if not Desk.needs_sending(name, @judge, @clock.now()) { continue }
+    @send(:assignment(Assignment { project: name, judge: @judge }))
+    resends.push_back(Resend { project: name, at: @clock.now() + @resend_every })
+    _ = tasks.sleep(pause_between_sends)
+  }
+}
+
+// Waits until an assignment is new or due to be resent, and returns its project. Returns none if
+// the task is canceled.
+fn Link.wait_for_turn(self, edit resends: Deque<Resend>) -> Text? {
+  timeout = if resends.first() is some(resend) { resend.at - @clock.now() } else { forever }
+  var fresh: Text? = none
+  _ = desk.assigned_to(@judge).wait_until(timeout, () => {
+    fresh = Desk.take_assignment(@judge)
+    fresh is not none
+  })
+
+  if tasks.is_canceled() { return none }
+  fresh else resends.pop_front()?.project
+}
+
+fn Link.receive_replies(self) {
+  // Yielding lets deadlines and other tablets have a turn, however fast this one sends.
+  while tasks.yield_now() {
+    var datagram = List<u8>()
+    match Udp.receive(@socket, edit datagram, max_datagram_bytes) {
+      :ok(_, _) => @handle_reply(datagram)
+      :refused => {}  // Nothing is listening on the tablet yet.
+      :canceled | :timed_out => return
+      :closed | :malformed => panic("only this link can close its socket")
+    }
+  }
+}
+
+fn Link.handle_reply(self, datagram: [u8]) {
+  reply = json.decode<FromTablet>(datagram) catch e {
+    Log.line("ignored a message from the tablet of {@judge}: {e}")
+    return
+  }
+
+  match reply {
+    :ack(ack) => Desk.acknowledge(ack.project, @judge)
+    :score(score) => @handle_score(score)
+  }
+}
+
+fn Link.handle_score(self, score: Score) {
+  verdict = Desk.record_score(score.project, @judge, score.points, @clock.now())
+  if verdict is :recorded {
+    desk.reported.wake_all()
+    Log.line("{score.project}: {@judge} scored {score.points}")
+  }
+
+  // The round's last score ends this task, and its judge should still get a receipt.
+  as_cleanup(() => @send(:receipt(Receipt { project: score.project, judge: @judge, verdict })))
+}

@@ -1,0 +1,58 @@
+// Runs a round: a link to each tablet, a timekeeper and a printer of reports, all at once.
+import io
+import json
+import tasks
+import ./desk { Desk, RoundClock }
+import ./link
+import ./plan { Plan }
+import ./project { Handover }
+import ./round { Round }
+
+pub data Outcome { closed: Int = 0, incomplete: Int = 0 }
+
+// Returns once every project has been reported.
+pub fn run(round_plan: Plan) -> Outcome {
+  clock = RoundClock { start: Clock.monotonic() }
+  with Desk = Round.new(round_plan.projects, round_plan.reserves) {
+    tasks.cancel_when(() => print_reports(round_plan.projects.size), () => judge(round_plan, clock))
+  }
+}
+
+fn judge(round_plan: Plan, clock: RoundClock) {
+  tasks.all(
+    () => keep_time(clock),
+    () => tasks.map(
+      round_plan.tablets,
+      tablet => link.serve(tablet, clock, round_plan.resend_every),
+    ),
+  )
+}
+
+fn keep_time(clock: RoundClock) {
+  while Desk.next_deadline() is some(deadline) {
+    // A reply at the deadline itself is in time, so this wakes just after it.
+    if tasks.sleep(deadline - clock.now() + 1ms) is not :woke { return }
+    for handover in Desk.advance(clock.now()) { announce(handover) }
+    desk.reported.wake_all()
+  }
+}
+
+fn announce(handover: Handover) {
+  if handover.reserve is some(reserve) {
+    desk.assigned_to(reserve).wake_all()
+    Log.line("{handover.project}: {handover.overdue} is overdue, so {reserve} is added")
+  } else {
+    Log.line("{handover.project}: {handover.overdue} is overdue, and no reserve is eligible")
+  }
+}
+
+fn print_reports(project_count: Size) -> Outcome {
+  var outcome = Outcome {}
+  while outcome.closed + outcome.incomplete < project_count {
+    :ok(report) = desk.reported.wait_for_item(() => Desk.take_report()) else break
+    if report.status is :closed { outcome.closed += 1 } else { outcome.incomplete += 1 }
+    io.write_stdout("{json.encode(report)}\n")
+  }
+
+  outcome
+}
