@@ -10,6 +10,7 @@ pub shared port Desk = Round {
   record_score,
   advance,
   next_deadline,
+  shut_down,
   take_report,
 }
 

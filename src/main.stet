@@ -4,6 +4,7 @@
 import cli
 import io
 import settings
+import sockets
 import ./plan
 import ./worker
 
@@ -18,7 +19,16 @@ fn main() -> u8 {
     return io.report(2, "collect: {e}")
   }
 
-  outcome = worker.run(round_plan) catch e { return io.report(3, "collect: output was lost: {e}") }
+  // There's no limit on the time to print the last reports, but a second Ctrl-C ends the program.
+  (outcome, received) = sockets.until_signal(
+    [:int, :term, :hup],
+    forever,
+    () => worker.run(round_plan),
+  ) catch e {
+    return io.report(3, "collect: output was lost: {e}")
+  }
+
   Log.line("{outcome.closed} closed, {outcome.incomplete} incomplete")
+  if received is some(signal) { Signals.exit_with_signal(signal) }
   if outcome.incomplete == 0 { 0 } else { 1 }
 }

@@ -1,5 +1,6 @@
 // These tests run the real main on a simulated machine.
 import json
+import unix
 import server/scenarios {
   HostProcess, run_command, start_command, udp_listen_at, wait, write_bytes, write_file,
 }
@@ -153,5 +154,21 @@ test "repeats, strangers and nonsense change nothing, and a short project keeps 
     expect score("bo", 10, "magnets") == "not_assigned"
     expect process.wait_for_exit(4m) == 1
     expect process.stdout() == report("incomplete", [(2, "bo", 80)])
+  })
+}
+
+test "a signal reports an unfinished project with all of its scores" with scenarios {
+  with_round(() => {
+    process = start_round()
+    for judge in ["ann", "bo", "cy"] { accept(judge) }
+    expect score("bo", 80) == "recorded" and score("cy", 70) == "recorded"
+    wait(1m)
+    accept("ray")
+    expect score("ray", 60) == "recorded"
+
+    signal: unix.SignalKind = each(:int, :term, :hup)
+    process.signal(signal)
+    expect process.wait_for_exit(1s) == Int(signal.exit_code())
+    expect process.stdout() == report("incomplete", [(2, "bo", 80), (3, "cy", 70), (4, "ray", 60)])
   })
 }

@@ -256,6 +256,18 @@ pub fn Project.apply_cutoff(edit self, now: Duration) {
   }
 }
 
+// Even three scores aren't final before the cutoff, since an earlier judge might have replied.
+pub fn Project.shut_down(edit self, now: Duration) {
+  claim @seats == old @seats
+  claim @status is not :open
+  claim if old @status is :open {
+    (@status is :closed) == (now > @cutoff and scores_held(@seats) >= 3)
+  }
+
+  @apply_cutoff(now)
+  if @status is :open { @status = :incomplete }
+}
+
 // Returns the last moment at which nothing is overdue or cut off, or none if the project is
 // finished.
 pub fn Project.next_deadline(self) -> Duration? {

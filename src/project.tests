@@ -121,3 +121,13 @@ test "late judges displace their reserves in every order of replies" {
   expect project.status == :closed
   expect project.chosen() == ["1 ann 1", "2 bo 2", "3 cy 3"]
 }
+
+test "three scores close a project at shutdown only if its cutoff has passed" {
+  var project = volcano_with_reserves()
+  _ = project.record_score("ray", 4, 12m)
+  _ = project.record_score("sue", 5, 12m)
+  now = each(cutoff, cutoff + 1us)
+  project.shut_down(now)
+  expect project.status == if now == cutoff { :incomplete } else { :closed }
+  expect project.chosen() == ["3 cy 3", "4 ray 4", "5 sue 5"]
+}

@@ -79,4 +79,12 @@ pub fn Round.next_deadline(self) -> Duration? {
   @projects.filter_map((_, entry) => entry.next_deadline()).min()
 }
 
+pub fn Round.shut_down(edit self, now: Duration) {
+  for _, edit entry in @projects {
+    if entry.status is not :open { continue }
+    entry.shut_down(now)
+    @reports.push_back(entry.report())
+  }
+}
+
 pub fn Round.take_report(edit self) -> Report? { @reports.pop_front() }

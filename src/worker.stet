@@ -10,15 +10,19 @@ import ./round { Round }
 
 pub data Outcome { closed: Int = 0, incomplete: Int = 0 }
 
-// Returns once every project has been reported.
+// Returns once every project has been reported. A cancel ends the judging, but not the printing.
 pub fn run(round_plan: Plan) -> Outcome {
   clock = RoundClock { start: Clock.monotonic() }
   with Desk = Round.new(round_plan.projects, round_plan.reserves) {
-    tasks.cancel_when(() => print_reports(round_plan.projects.size), () => judge(round_plan, clock))
+    tasks.cancel_when(
+      () => tasks.uncanceled(forever, () => print_reports(round_plan.projects.size)),
+      () => collect_scores(round_plan, clock),
+    )
   }
 }
 
-fn judge(round_plan: Plan, clock: RoundClock) {
+// Runs until it's canceled, and then ends whichever projects are unfinished.
+fn collect_scores(round_plan: Plan, clock: RoundClock) {
   tasks.all(
     () => keep_time(clock),
     () => tasks.map(
@@ -26,6 +30,9 @@ fn judge(round_plan: Plan, clock: RoundClock) {
       tablet => link.serve(tablet, clock, round_plan.resend_every),
     ),
   )
+
+  Desk.shut_down(clock.now())
+  desk.reported.wake_all()
 }
 
 fn keep_time(clock: RoundClock) {
@@ -49,7 +56,8 @@ fn announce(handover: Handover) {
 fn print_reports(project_count: Size) -> Outcome {
   var outcome = Outcome {}
   while outcome.closed + outcome.incomplete < project_count {
-    :ok(report) = desk.reported.wait_for_item(() => Desk.take_report()) else break
+    :ok(report) =
+      desk.reported.wait_for_item(() => Desk.take_report()) else panic("printing is never canceled")
     if report.status is :closed { outcome.closed += 1 } else { outcome.incomplete += 1 }
     io.write_stdout("{json.encode(report)}\n")
   }
