@@ -20,15 +20,11 @@ fn main() -> u8 {
   }
 
   // There's no limit on the time to print the last reports, but a second Ctrl-C ends the program.
-  (outcome, received) = sockets.until_signal(
-    [:int, :term, :hup],
-    forever,
-    () => worker.run(round_plan),
-  ) catch e {
-    return io.report(3, "collect: output was lost: {e}")
-  }
+  (outcome, received) =
+    sockets.until_signal([:int, :term, :hup], forever, () => worker.run(round_plan))
 
   Log.line("{outcome.closed} closed, {outcome.incomplete} incomplete")
+  if outcome.has_output_failed { return 3 }
   if received is some(signal) { Signals.exit_with_signal(signal) }
   if outcome.incomplete == 0 { 0 } else { 1 }
 }

@@ -172,3 +172,14 @@ test "a signal reports an unfinished project with all of its scores" with scenar
     expect process.stdout() == report("incomplete", [(2, "bo", 80), (3, "cy", 70), (4, "ray", 60)])
   })
 }
+
+test "if the output fails, the reports go to standard error" with scenarios {
+  with_round(() => {
+    process = start_round()
+    process.close_output()
+    for judge in ["ann", "bo", "cy"] { accept(judge) }
+    for judge in ["ann", "bo", "cy"] { expect score(judge, 5) == "recorded" }
+    expect process.wait_for_exit(1s) == 3
+    expect process.stderr().contains(report("closed", [(1, "ann", 5), (2, "bo", 5), (3, "cy", 5)]))
+  })
+}

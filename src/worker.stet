@@ -8,7 +8,7 @@ import ./plan { Plan }
 import ./project { Handover }
 import ./round { Round }
 
-pub data Outcome { closed: Int = 0, incomplete: Int = 0 }
+pub data Outcome { closed: Int = 0, incomplete: Int = 0, has_output_failed: Bool = false }
 
 // Returns once every project has been reported. A cancel ends the judging, but not the printing.
 pub fn run(round_plan: Plan) -> Outcome {
@@ -59,7 +59,17 @@ fn print_reports(project_count: Size) -> Outcome {
     :ok(report) =
       desk.reported.wait_for_item(() => Desk.take_report()) else panic("printing is never canceled")
     if report.status is :closed { outcome.closed += 1 } else { outcome.incomplete += 1 }
-    io.write_stdout("{json.encode(report)}\n")
+
+    // The judges can't be asked again, so the round goes on even if its output fails.
+    line = json.encode(report)
+    if not outcome.has_output_failed {
+      io.write_stdout("{line}\n") catch e {
+        Log.line("can't write the reports, so the rest go to standard error: {e}")
+        outcome.has_output_failed = true
+      }
+    }
+
+    if outcome.has_output_failed { io.print_error(line) }
   }
 
   outcome
