@@ -55,3 +55,129 @@ test "each project has its own cutoff, and is reported once" {
   expect round.take_report()?.status == :closed
   expect round.take_report() is none and round.next_deadline() is none
 }
+
+// A slow model of the round, written from the words of SPEC.md and README.md. Its time is in whole
+// minutes, and it looks at every project in every minute.
+
+data ModelProject {
+  name: Text,
+  cutoff: Int,
+  conflicts: List<Text>,
+  judges: List<(Text, Int)>,  // each with the minute in which they were assigned
+  points: Map<Text, Int> = Map(),
+  report: Report? = none,
+}
+
+data Model { projects: List<ModelProject>, reserves: List<Text> }
+
+fn ModelProject.has_judge(self, judge: Str) -> Bool { @judges.any(((name, _)) => name == judge) }
+
+fn ModelProject.finish(edit self, can_close: Bool) {
+  var scores = List<Score>()
+  for at, (judge, _) in @judges {
+    if @points.get(judge) is some(points) { scores.push(Score { rank: at + 1, judge, points }) }
+  }
+
+  @report = if can_close and scores.size >= 3 {
+    Report { project: @name, status: :closed, scores: scores[..3] }
+  } else {
+    Report { project: @name, status: :incomplete, scores }
+  }
+}
+
+// Returns whether the score is accepted.
+fn ModelProject.reply(edit self, judge: Str, points: Int) -> Bool {
+  if @report is not none or not @has_judge(judge) or @points.has(judge) { return false }
+  @points[judge] = points
+
+  // An outstanding reply matters if fewer than three of the judges before it have answered.
+  var answered = 0
+  for (name, _) in @judges {
+    if @points.has(name) { answered += 1 } else if answered < 3 { return true }
+  }
+
+  @finish(can_close: true)
+  true
+}
+
+fn Model.unscored(self, judge: Str) -> Int {
+  @projects.count(entry => entry.has_judge(judge) and not entry.points.has(judge))
+}
+
+// A judge has two minutes, and so is overdue in the third.
+fn Model.begin_minute(edit self, minute: Int) {
+  for at in 0..@projects.size {
+    if @projects[at].report is not none { continue }
+    if minute > @projects[at].cutoff { @projects[at].finish(can_close: true) }
+    if minute >= @projects[at].cutoff or @projects[at].points.size >= 3 { continue }
+
+    for (judge, assigned) in copy @projects[at].judges {
+      if minute != assigned + 3 or @projects[at].points.has(judge) { continue }
+      eligible = @reserves.filter(reserve => {
+        not @projects[at].conflicts.has(reserve) and not @projects[at].has_judge(reserve)
+      })
+
+      reserve = copy (eligible.sorted_by(name => @unscored(name)).first() else continue)
+      @projects[at].judges.push((reserve, minute))
+    }
+  }
+}
+
+type Judge = ann | bo | cy | ray | sue | tom | uma
+type Index = Int where 0 <= it < 3
+type Minutes = Int where 1 <= it <= 12
+data Entry { cutoff: Minutes, conflict: Judge? }
+
+// When each judge replies about one project, if they do, in the order of `Judge.all`.
+type Replies = [Minutes?; 7]
+
+test "a round agrees with a slow model" (
+  entries: [(Entry, Replies); 3],
+  repeats: List<(Minutes, Index, Judge)>,
+  shutdown: Minutes?,
+) {
+  panels: List<[Text; 3]> = [["ann", "bo", "cy"], ["cy", "ray", "ann"], ["sue", "ann", "bo"]]
+  var model = Model { projects: [], reserves: ["ray", "sue", "tom", "uma"] }
+  var projects = List<Project>(), replies = List<(Minutes, Index, Judge)>()
+  for at, (entry, times) in entries {
+    var conflicts = List<Text>()
+    if entry.conflict is some(judge) and not panels[at].has(judge.name) {
+      conflicts.push(judge.name)
+    }
+
+    projects.push(Project.new("{at}", panels[at], conflicts, 1m * entry.cutoff, 2m))
+    judges = panels[at].map(judge => (judge, 0))
+    model.projects.push(ModelProject { name: "{at}", cutoff: entry.cutoff, conflicts, judges })
+    for judge in Judge.all {
+      if times[Int(judge)] is some(minute) { replies.push((minute, at, judge)) }
+    }
+  }
+
+  var round = Round.new(projects, model.reserves), reports = List<Report>()
+  for minute in 1..=(shutdown else 13) {
+    _ = round.advance(1m * minute)
+    model.begin_minute(minute)
+    for points, (when, at, judge) in replies + repeats {
+      if when != minute { continue }
+      verdict = round.record_score("{at}", judge.name, points, 1m * minute)
+      expect (verdict is :recorded) == model.projects[at].reply(judge.name, points)
+    }
+
+    if shutdown == minute {
+      round.shut_down(1m * minute)
+      for edit entry in model.projects {
+        if entry.report is none { entry.finish(can_close: false) }
+      }
+    }
+
+    while round.take_report() is some(report) { reports.push(report) }
+    expect reports.sorted_by(report => report.project[..])
+      == model.projects.filter_map(entry => entry.report)
+  }
+
+  expect reports.size == 3
+  for judge in Judge.all {
+    expect round.take_all_assignments(judge.name).sorted()
+      == model.projects.filter(entry => entry.has_judge(judge.name)).map(entry => entry.name)
+  }
+}
