@@ -13,7 +13,7 @@ data Options { round_file: cli.File }
 
 Options is cli.Cli { round_file as "ROUND_FILE" }
 
-fn main() -> u8 {
+pub fn main() -> u8 {
   _ = cli.read<Options>("collect") catch e { return cli.report(e) }
   round_plan = settings.load(() => plan.read(cli.given<Options>().round_file.path())) catch e {
     return io.report(2, "collect: {e}")
