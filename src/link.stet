@@ -92,7 +92,11 @@ fn Link.receive_replies(self) {
       :ok(_, _) => @handle_reply(datagram)
       :refused => {}  // Nothing is listening on the tablet yet.
       :canceled | :timed_out => return
-      :closed | :malformed => panic("only this link can close its socket")
+      :closed | :malformed => {
+        // The rest of the round goes on, and reserves take over this judge's projects.
+        Log.line("can't hear the tablet of {@judge} any more: its socket has failed")
+        return
+      }
     }
   }
 }

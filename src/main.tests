@@ -2,7 +2,8 @@
 import json
 import unix
 import server/scenarios {
-  HostProcess, run_command, start_command, udp_listen_at, wait, write_bytes, write_file,
+  CommandResult, HostProcess, run_command, start_command, udp_listen_at, wait, write_bytes,
+  write_file,
 }
 
 const round_file = `
@@ -181,5 +182,40 @@ test "if the output fails, the reports go to standard error" with scenarios {
     for judge in ["ann", "bo", "cy"] { expect score(judge, 5) == "recorded" }
     expect process.wait_for_exit(1s) == 3
     expect process.stderr().contains(report("closed", [(1, "ann", 5), (2, "bo", 5), (3, "cy", 5)]))
+  })
+}
+
+test "a tablet that's switched on late still gets its assignment" with scenarios {
+  with_round(() => {
+    _ = start_command("round.json")
+    wait(22s)
+    udp_listen_at("ann", 7001)
+    expect next_message("ann", 5s) == assignment("ann")
+    expect score("ann", 90) == "recorded"
+  })
+}
+
+test "a socket that fails doesn't end the round" with scenarios {
+  with_round(() => {
+    Udp.receive.answer_next(:closed)
+    outcome = run_command("round.json")
+    expect outcome.stderr.contains("its socket has failed")
+    expect outcome.exit_code == 1 and outcome.stdout == report("incomplete", [])
+  })
+}
+
+test "a socket that can't be opened is tried again" with scenarios {
+  with_round(() => {
+    Udp.connect.answer_next(:too_many)
+    process = start_round()
+    for judge in ["ann", "bo", "cy"] { expect next_message(judge, 6s) == assignment(judge) }
+    expect process.stderr().contains("too many sockets are open")
+  })
+}
+
+test "a round with no projects ends at once" with scenarios {
+  with_round(() => {
+    write_file("empty.json", `{"answer_within_seconds":1,"judges":[],"reserves":[],"projects":[]}`)
+    expect run_command("empty.json") == CommandResult { stderr: "0 closed, 0 incomplete\n" }
   })
 }
