@@ -80,7 +80,10 @@ pub fn Project.new(
       and result.conflicts == conflicts
       and result.status is :open
       and result.seats.size == 3
-      and every at in 0..3 { result.seats[at].judge == judges[at] }
+      and result.answer_within == answer_within
+      and every at in 0..3 {
+        result.seats[at] == Seat { judge: judges[at], due: answer_within }
+      }
   }
 
   [first, second, third] = judges
@@ -208,6 +211,10 @@ pub fn Project.hand_over(edit self, reserves: Reserves, now: Duration) -> Handov
 
   // That judge is marked, so that they never get a second reserve. Nothing else about them changes.
   claim if result is some(handover) {
+    any seat in old @seats { seat.judge == handover.overdue }
+  }
+
+  claim if result is some(handover) {
     every at, seat in old @seats {
       if seat.judge == handover.overdue {
         now > seat.due
@@ -271,6 +278,17 @@ pub fn Project.shut_down(edit self, now: Duration) {
 // Returns the last moment at which nothing is overdue or cut off, or none if the project is
 // finished.
 pub fn Project.next_deadline(self) -> Duration? {
+  claim (result is none) == (@status is not :open)
+
+  // Sleeping until then misses neither the cutoff nor a judge who needs a reserve.
+  claim if result is some(soonest) {
+    soonest <= @cutoff and every seat in @seats {
+      if scores_held(@seats) < 3 and seat.progress is not :scored(_) and not seat.is_handled {
+        soonest <= seat.due
+      }
+    }
+  }
+
   if @status is not :open { return none }
 
   var deadline = @cutoff
