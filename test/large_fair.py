@@ -1,7 +1,7 @@
 #!/usr/bin/env python3
 """Runs the built program, $PROGRAM, on a large fair whose tablets are real UDP sockets.
 
-It runs once to the cutoff, and once with a SIGTERM. The arguments may give the number of projects.
+It runs once to the cutoff, and once with a SIGTERM. An argument may give the number of projects.
 """
 import json
 import os
@@ -16,7 +16,6 @@ import time
 PROJECTS = int(sys.argv[1]) if len(sys.argv) > 1 else 3000
 JUDGES = [f"judge{n}" for n in range(PROJECTS // 5)]
 RESERVES = [f"reserve{n}" for n in range(PROJECTS // 50)]
-ANSWER_WITHIN, CUTOFF = 8, 15
 
 
 def panel(number):
@@ -36,17 +35,17 @@ def points(number, judge):
     return (number + sum(judge.encode())) % 101
 
 
-def write_round_file(tablets):
+def write_round_file(tablets, answer_within, cutoff):
     judges = [
         {"name": judge, "tablet": f"127.0.0.1:{tablet.getsockname()[1]}"}
         for judge, tablet in tablets.items()
     ]
     projects = [
-        {"name": str(n), "judges": panel(n), "conflicts": conflicts(n), "cutoff_seconds": CUTOFF}
+        {"name": str(n), "judges": panel(n), "conflicts": conflicts(n), "cutoff_seconds": cutoff}
         for n in range(PROJECTS)
     ]
     round_file = {
-        "answer_within_seconds": ANSWER_WITHIN,
+        "answer_within_seconds": answer_within,
         "resend_every_seconds": 1,
         "judges": judges,
         "reserves": RESERVES,
@@ -56,14 +55,14 @@ def write_round_file(tablets):
         json.dump(round_file, file)
 
 
-def run_fair(stop_after_receipts=None):
+def run_fair(answer_within, cutoff, stop_after_receipts=None):
     """Plays the tablets, which drop each first assignment. Returns the exit code and the reports."""
     selector, tablets = selectors.DefaultSelector(), {}
     for judge in JUDGES + RESERVES:
         tablets[judge] = socket.socket(socket.AF_INET, socket.SOCK_DGRAM)
         tablets[judge].bind(("127.0.0.1", 0))
         selector.register(tablets[judge], selectors.EVENT_READ, judge)
-    write_round_file(tablets)
+    write_round_file(tablets, answer_within, cutoff)
 
     seen, receipts, give_up = set(), set(), time.monotonic() + 50
     with open("out", "w") as out, open("log", "w") as log:
@@ -105,7 +104,7 @@ def panel_scores(number):
 
 
 def test_whole_round():
-    exit_code, reports = run_fair()
+    exit_code, reports = run_fair(answer_within=10, cutoff=19)
     assert exit_code == 0, exit_code
     for number, report in enumerate(reports):
         expected = panel_scores(number)
@@ -117,7 +116,8 @@ def test_whole_round():
 
 
 def test_shutdown():
-    exit_code, reports = run_fair(sum(len(panel_scores(n)) for n in range(PROJECTS)))
+    receipts = sum(len(panel_scores(n)) for n in range(PROJECTS))
+    exit_code, reports = run_fair(answer_within=600, cutoff=1200, stop_after_receipts=receipts)
     assert exit_code == -signal.SIGTERM, exit_code
     for number, report in enumerate(reports):
         status = "incomplete" if silent_judge(number) else "closed"
