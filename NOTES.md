@@ -14,3 +14,14 @@
 5. Each overdue judge gets one reserve, at the next rank, if one is eligible and could still count.
 6. An assignment is sent again until it's acknowledged, scored or its project is finished.
 7. Every project is reported once. One that's short at its cutoff, or unfinished at shutdown, is reported as incomplete with every score that it got.
+
+## Other rules
+- A score is any whole number that fits in 64 bits, since the spec gives no scale. A message that can't be read is logged and gets no reply.
+- A reply counts from when the worker reads it, and one at the very moment of a deadline is in time.
+- A judge's time runs from when they're assigned, even if their tablet is off. Acknowledging doesn't extend it.
+- A reserve may also be one of another project's first three judges. There's no cap on a reserve's work.
+- If no reserve is eligible, that's logged, and the project waits for the judges that it has.
+- A tablet isn't told when a project finishes without its score. It learns that from the `too_late` receipt, if the worker is still running.
+- Names are compared exactly, and a round file with an unknown judge or field is refused, so that a typo can't hide a conflict. A name has 1 to 5,000 bytes, so that each message fits in a datagram.
+- Nothing is saved, and a new run starts the round afresh. After a kill, the scores of unfinished projects are only in the log.
+- A slow reader of the reports doesn't hold up the round, but one who stops reading the log does.
