@@ -14,6 +14,7 @@
 5. Each overdue judge gets one reserve, at the next rank, if one is eligible and could still count.
 6. An assignment is sent again until it's acknowledged, scored or its project is finished.
 7. Every project is reported once. One that's short at its cutoff, or unfinished at shutdown, is reported as incomplete with every score that it got.
+8. A slow reader of the reports or of the log doesn't hold up the judging.
 
 ## Other rules
 - A score is any whole number that fits in 64 bits, since the spec gives no scale. A message that can't be read is logged and gets no reply.
@@ -24,4 +25,5 @@
 - A tablet isn't told when a project finishes without its score. It learns that from the `too_late` receipt, if the worker is still running.
 - Names are compared exactly, and a round file with an unknown judge or field is refused, so that a typo can't hide a conflict. A name has 1 to 5,000 bytes, so that each message fits in a datagram.
 - Nothing is saved, and a new run starts the round afresh. After a kill, the scores of unfinished projects are only in the log.
-- A slow reader of the reports doesn't hold up the round, but one who stops reading the log does.
+- While nobody reads the log, its lines wait in memory, where a kill loses them. Once 1,000 are waiting, messages that can't be read are counted and not logged one by one. No other line is left out.
+- The worker doesn't exit until its reports and its log have been written. After a signal it waits only 5 seconds for the log, unless that holds reports.

@@ -5,6 +5,7 @@ import json { Json }
 import net
 import tasks
 import ./desk { Desk, RoundClock }
+import ./logbook
 import ./plan { Tablet }
 import ./project { Verdict }
 
@@ -46,7 +47,7 @@ fn open_socket(tablet: Tablet, retry_every: Duration) -> net.Socket? {
     }
 
     if not has_warned {
-      Log.line("can't reach the tablet of {tablet.judge} yet: {reason}")
+      logbook.line("can't reach the tablet of {tablet.judge} yet: {reason}")
     }
 
     has_warned = true
@@ -94,7 +95,7 @@ fn Link.receive_replies(self) {
       :canceled | :timed_out => return
       :closed | :malformed => {
         // The rest of the round goes on, and reserves take over this judge's projects.
-        Log.line("can't hear the tablet of {@judge} any more: its socket has failed")
+        logbook.line("can't hear the tablet of {@judge} any more: its socket has failed")
         return
       }
     }
@@ -103,7 +104,7 @@ fn Link.receive_replies(self) {
 
 fn Link.handle_reply(self, datagram: [u8]) {
   reply = json.decode<FromTablet>(datagram) catch e {
-    Log.line("ignored a message from the tablet of {@judge}: {e}")
+    logbook.complaint("ignored a message from the tablet of {@judge}: {e}")
     return
   }
 
@@ -117,7 +118,7 @@ fn Link.handle_score(self, score: Score) {
   verdict = Desk.record_score(score.project, @judge, score.points, @clock.now())
   if verdict is :recorded {
     desk.reported.wake_all()
-    Log.line("{score.project}: {@judge} scored {score.points}")
+    logbook.line("{score.project}: {@judge} scored {score.points}")
   }
 
   // The round's last score ends this task, and its judge should still get a receipt.

@@ -5,6 +5,8 @@ import cli
 import io
 import settings
 import sockets
+import tasks
+import ./logbook { Backlog, Logbook }
 import ./plan
 import ./worker
 
@@ -20,10 +22,14 @@ pub fn main() -> u8 {
   }
 
   // There's no limit on the time to print the last reports, but a second Ctrl-C ends the program.
-  (outcome, received) =
-    sockets.until_signal([:int, :term, :hup], forever, () => worker.run(round_plan))
+  // The log's task is outside `until_signal`, so that it goes on writing after a signal.
+  (outcome, received) = with Logbook = Backlog.new() {
+    tasks.cancel_when(
+      () => sockets.until_signal([:int, :term, :hup], forever, () => worker.run(round_plan)),
+      () => logbook.write_lines(),
+    )
+  }
 
-  Log.line("{outcome.closed} closed, {outcome.incomplete} incomplete")
   if outcome.has_output_failed { return 3 }
   if received is some(signal) { Signals.exit_with_signal(signal) }
   if outcome.incomplete == 0 { 0 } else { 1 }

@@ -219,3 +219,20 @@ test "a round with no projects ends at once" with scenarios {
     expect run_command("empty.json") == CommandResult { stderr: "0 closed, 0 incomplete\n" }
   })
 }
+
+test "after a kill, the log has each score and each reserve" with scenarios {
+  with_round(() => {
+    if each(false, true) { Exec.standard_stream.answer_next(:failed(:denied)) }
+    process = start_round()
+    accept("bo")
+    wait(61s)
+    expect score("bo", 80) == "recorded"
+    process.signal(:kill)
+    expect process.stderr().lines() == [
+      `"volcano": ann is overdue, so ray is added`,
+      `"volcano": bo is overdue, and no reserve is eligible`,
+      `"volcano": cy is overdue, and no reserve is eligible`,
+      `"volcano": bo scored 80`,
+    ]
+  })
+}

@@ -4,14 +4,32 @@ import json
 import tasks
 import ./desk { Desk, RoundClock }
 import ./link
+import ./logbook
 import ./plan { Plan }
 import ./project { Handover }
 import ./round { Round }
 
 pub data Outcome { closed: Int = 0, incomplete: Int = 0, has_output_failed: Bool = false }
 
-// Returns once every project has been reported. A cancel ends the judging, but not the printing.
+// How long an unread log may keep the worker from stopping at a signal.
+const log_grace = 5s
+
+// Returns once every project has been reported and the log has been written.
 pub fn run(round_plan: Plan) -> Outcome {
+  // These would stop the whole round for as long as nobody read their stream.
+  claim never uses Log
+  claim never uses Stdout except [io.write_stdout]
+
+  outcome = judge_projects(round_plan)
+  logbook.line("{outcome.closed} closed, {outcome.incomplete} incomplete")
+
+  // If the output has failed, the log holds reports.
+  logbook.flush(if outcome.has_output_failed { forever } else { log_grace })
+  outcome
+}
+
+// A cancel ends the judging, but not the printing.
+fn judge_projects(round_plan: Plan) -> Outcome {
   clock = RoundClock { start: Clock.monotonic() }
   with Desk = Round.new(round_plan.projects, round_plan.reserves) {
     tasks.cancel_when(
@@ -47,9 +65,9 @@ fn keep_time(clock: RoundClock) {
 fn announce(handover: Handover) {
   if handover.reserve is some(reserve) {
     desk.assigned_to(reserve).wake_all()
-    Log.line("{handover.project}: {handover.overdue} is overdue, so {reserve} is added")
+    logbook.line("{handover.project}: {handover.overdue} is overdue, so {reserve} is added")
   } else {
-    Log.line("{handover.project}: {handover.overdue} is overdue, and no reserve is eligible")
+    logbook.line("{handover.project}: {handover.overdue} is overdue, and no reserve is eligible")
   }
 }
 
@@ -64,12 +82,12 @@ fn print_reports(project_count: Size) -> Outcome {
     line = json.encode(report)
     if not outcome.has_output_failed {
       io.write_stdout("{line}\n") catch e {
-        Log.line("can't write the reports, so the rest go to standard error: {e}")
+        logbook.line("can't write the reports, so the rest go to standard error: {e}")
         outcome.has_output_failed = true
       }
     }
 
-    if outcome.has_output_failed { io.print_error(line) }
+    if outcome.has_output_failed { logbook.verbatim(line) }
   }
 
   outcome
