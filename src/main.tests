@@ -158,6 +158,23 @@ test "repeats, strangers and nonsense change nothing, and a short project keeps 
   })
 }
 
+test "after a project's cutoff, a receipt says whether the judge's score was kept" with scenarios {
+  with_round(() => {
+    magnets =
+      `{"name": "magnets", "judges": ["ann", "bo", "ray"], "conflicts": [], "cutoff_seconds": 2}`
+    write_file("round.json", round_file.replace("180}", "180}, {magnets}"))
+    _ = start_round()
+    for judge in ["ann", "ann", "bo", "bo", "cy"] { expect next_message(judge) != "" }
+    expect score("ann", 90, "magnets") == "recorded"
+
+    wait(2s)
+    expect score("ann", 90, "magnets") == "already_scored"
+    expect score("bo", 80, "magnets") == "too_late"
+    expect score("cy", 70, "magnets") == "not_assigned"
+    expect score("bo", 80) == "recorded"
+  })
+}
+
 test "a signal reports an unfinished project with all of its scores" with scenarios {
   with_round(() => {
     process = start_round()

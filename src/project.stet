@@ -74,6 +74,8 @@ pub fn Project.new(
   cutoff: Duration,
   answer_within: Duration,
 ) -> Project {
+  claim succeeds
+    == every at, judge in judges { not conflicts.has(judge) and not judges[..at].has(judge) }
   claim if succeeds {
     result.name == name
       and result.cutoff == cutoff
@@ -145,6 +147,14 @@ pub fn Project.record_score(edit self, judge: Str, points: Int, now: Duration) -
       and now <= @cutoff
       and any seat in @seats { seat.judge == judge and seat.progress is not :scored(_) })
   claim if result is not :recorded { self == old self }
+
+  // A judge whose score is held is told so, even after the end, since a receipt may have been lost.
+  claim (result is :already_scored)
+    == any seat in old @seats { seat.judge == judge and seat.progress is :scored(_) }
+  claim (result is :too_late)
+    == old ((@status is not :open or now > @cutoff)
+      and any seat in @seats { seat.judge == judge and seat.progress is not :scored(_) })
+  claim (result is :not_assigned) == every seat in old @seats { seat.judge != judge }
 
   // It goes to that judge's seat, and no other seat changes.
   claim @seats.size == old @seats.size

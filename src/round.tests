@@ -85,19 +85,20 @@ fn ModelProject.finish(edit self, can_close: Bool) {
   }
 }
 
-// Returns whether the score is accepted.
-fn ModelProject.reply(edit self, judge: Str, points: Int) -> Bool {
-  if @report is not none or not @has_judge(judge) or @points.has(judge) { return false }
+fn ModelProject.reply(edit self, judge: Str, points: Int) -> Verdict {
+  if @points.has(judge) { return :already_scored }
+  if not @has_judge(judge) { return :not_assigned }
+  if @report is not none { return :too_late }
   @points[judge] = points
 
   // An outstanding reply matters if fewer than three of the judges before it have answered.
   var answered = 0
   for (name, _) in @judges {
-    if @points.has(name) { answered += 1 } else if answered < 3 { return true }
+    if @points.has(name) { answered += 1 } else if answered < 3 { return :recorded }
   }
 
   @finish(can_close: true)
-  true
+  :recorded
 }
 
 fn Model.unscored(self, judge: Str) -> Int {
@@ -160,7 +161,7 @@ test "a round agrees with a slow model" (
     for points, (when, at, judge) in replies + repeats {
       if when != minute { continue }
       verdict = round.record_score("{at}", judge.name, points, 1m * minute)
-      expect (verdict is :recorded) == model.projects[at].reply(judge.name, points)
+      expect verdict == model.projects[at].reply(judge.name, points)
     }
 
     if shutdown == minute {
