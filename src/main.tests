@@ -5,6 +5,7 @@ import server/scenarios {
   CommandResult, HostProcess, run_command, start_command, udp_listen_at, wait, write_bytes,
   write_file,
 }
+import ./desk { Desk }
 
 const round_file = `
   {
@@ -172,6 +173,15 @@ test "after a project's cutoff, a receipt says whether the judge's score was kep
     expect score("bo", 80, "magnets") == "too_late"
     expect score("cy", 70, "magnets") == "not_assigned"
     expect score("bo", 80) == "recorded"
+  })
+}
+
+test "the timekeeper wakes once for each deadline, even if it wakes right at the cutoff"
+    with scenarios {
+  with_round(() => {
+    write_file("round.json", round_file.replace(": 60,", each(": 170,", ": 179.999,")))
+    expect run_command("round.json").stdout == report("incomplete", [])
+    expect Desk.advance.calls.size == 2
   })
 }
 

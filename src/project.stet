@@ -285,6 +285,16 @@ pub fn Project.shut_down(edit self, now: Duration) {
   if @status is :open { @status = :incomplete }
 }
 
+// Says that the project is open, and that its cutoff has passed or an overdue judge needs a
+// reserve.
+pub spec fn Project.is_due(self, now: Duration) -> Bool {
+  @status is :open
+    and (now > @cutoff
+      or (scores_held(@seats) < 3 and any seat in @seats {
+        now > seat.due and seat.progress is not :scored(_) and not seat.is_handled
+      }))
+}
+
 // Returns the last moment at which nothing is overdue or cut off, or none if the project is
 // finished.
 pub fn Project.next_deadline(self) -> Duration? {
@@ -298,6 +308,9 @@ pub fn Project.next_deadline(self) -> Duration? {
       }
     }
   }
+
+  // Nor is it early, since something is due at every later moment.
+  claim every now: Duration { @is_due(now) == (result is some(soonest) and now > soonest) }
 
   if @status is not :open { return none }
 

@@ -37,11 +37,24 @@ pub fn Round.needs_sending(self, name: Str, judge: Str, now: Duration) -> Bool {
   @projects.get(name) is some(entry) and entry.needs_sending(judge, now)
 }
 
+// The timekeeper sleeps through replies, so none may bring the next deadline forward.
+spec fn is_no_sooner(deadline: Duration?, previous: Duration?) -> Bool {
+  if deadline is some(time) {
+    previous is some(previous_time) and time >= previous_time
+  } else {
+    true
+  }
+}
+
 pub fn Round.acknowledge(edit self, name: Str, judge: Str) {
+  claim is_no_sooner(@next_deadline(), old @next_deadline())
+
   if edit @projects.get(name) is some(entry) { entry.acknowledge(judge) }
 }
 
 pub fn Round.record_score(edit self, name: Str, judge: Str, points: Int, now: Duration) -> Verdict {
+  claim is_no_sooner(@next_deadline(), old @next_deadline())
+
   edit entry = @projects.get(name) else return :not_assigned
   verdict = entry.record_score(judge, points, now)
   if verdict is :recorded {
@@ -73,9 +86,13 @@ pub fn Round.advance(edit self, now: Duration) -> List<Handover> {
   handovers
 }
 
-// Returns the time after which `advance` has work to do, or none if every project is finished. A
-// reply never brings it forward.
+// Returns the time after which `advance` has work to do, or none if every project is finished.
 pub fn Round.next_deadline(self) -> Duration? {
+  claim (result is none) == every _, entry in @projects { entry.status is not :open }
+  claim every now: Duration {
+    (any _, entry in @projects { entry.is_due(now) }) == (result is some(soonest) and now > soonest)
+  }
+
   @projects.filter_map((_, entry) => entry.next_deadline()).min()
 }
 

@@ -55,11 +55,18 @@ fn collect_scores(round_plan: Plan, clock: RoundClock) {
 
 fn keep_time(clock: RoundClock) {
   while Desk.next_deadline() is some(deadline) {
-    // A reply at the deadline itself is in time, so this wakes just after it.
-    if tasks.sleep(deadline - clock.now() + 1ms) is not :woke { return }
+    if tasks.sleep(sleep_time(deadline - clock.now())) is not :woke { return }
     for handover in Desk.advance(clock.now()) { announce(handover) }
     desk.reported.wake_all()
   }
+}
+
+// A reply at the deadline itself is in time, so the timekeeper wakes just after it.
+fn sleep_time(until_deadline: Duration) -> Duration {
+  // It never spins. The deadline may be past, if a judge was found overdue right at the cutoff.
+  claim result >= 1ms
+
+  max(until_deadline, 0s) + 1ms
 }
 
 fn announce(handover: Handover) {
