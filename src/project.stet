@@ -61,7 +61,12 @@ pub type Project {
         and if seat.progress is :scored(_) { @seats[at].progress == seat.progress }
     }
   }
-  claim every method { @conflicts == old @conflicts and @cutoff == old @cutoff }
+  claim every method {
+    @name == old @name
+      and @conflicts == old @conflicts
+      and @cutoff == old @cutoff
+      and @answer_within == old @answer_within
+  }
 
 spec fn scores_held(seats: [Seat]) -> Int { seats.count(seat => seat.progress is :scored(_)) }
 
@@ -343,17 +348,21 @@ spec fn has_all_up_to(rank: Int, scores: [Score], seats: [Seat]) -> Bool {
   }
 }
 
-pub fn Project.report(self) -> Report {
-  claim result.project == @name and result.status == @status
-  claim are_ranked_scores(result.scores, @seats)
+// A closed project has three scores, and nobody who answered is passed over for a later judge. Any
+// other project keeps every score.
+pub spec fn Report.is_right_for(self, project: Project) -> Bool {
+  @project == project.name
+    and @status == project.status
+    and are_ranked_scores(@scores, project.seats)
+    and if project.status is :closed {
+      @scores.size == 3 and has_all_up_to(@scores[2].rank, @scores, project.seats)
+    } else {
+      has_all_up_to(project.seats.size, @scores, project.seats)
+    }
+}
 
-  // A closed project has three scores, and nobody who answered is passed over for a later judge.
-  // Any other project keeps every score.
-  claim if @status is :closed {
-    result.scores.size == 3 and has_all_up_to(result.scores[2].rank, result.scores, @seats)
-  } else {
-    has_all_up_to(@seats.size, result.scores, @seats)
-  }
+pub fn Project.report(self) -> Report {
+  claim result.is_right_for(self)
 
   var scores = List<Score>()
   for at, seat in @seats {

@@ -8,9 +8,24 @@ pub type Round {
   new_assignments: Map<Text, Deque<Text>> = Map(),
   // The reports of finished projects that haven't been taken yet.
   reports: Deque<Report> = Deque(),
+  taken_reports: ProofOnly<List<Report>> = proof_only([]),
 }
+  claim every name, entry in @projects { entry.name == name }
+
+  // A finished project has exactly one report, whether it's waiting or taken. An open one has none.
+  claim every name, entry in @projects {
+    @taken_reports.count(report => report.project == name)
+        + @reports.count(report => report.project == name)
+      == if entry.status is :open { 0 } else { 1 }
+  }
+
+  claim every report in @reports {
+    @projects.get(report.project) is some(entry) and report.is_right_for(entry)
+  }
 
 pub fn Round.new(projects: [Project], reserves: [Text]) -> Round {
+  require projects.all(entry => entry.status is :open)
+
   var round = Round {
     projects: Map.of(projects, entry => (entry.name, entry)),
     reserves: Map.of(reserves, judge => (judge, 0)),
@@ -73,17 +88,24 @@ pub fn Round.advance(edit self, now: Duration) -> List<Handover> {
 
   var handovers = List<Handover>()
   for name in due {
-    while @projects[name].hand_over(@reserves, now) is some(handover) {
-      if handover.reserve is some(judge) { @assign(judge, name) }
-      handovers.push(handover)
-    }
-
-    edit entry = @projects[name]
-    entry.apply_cutoff(now)
-    if entry.status is not :open { @reports.push_back(entry.report()) }
+    while @hand_over(name, now) is some(handover) { handovers.push(handover) }
+    @apply_cutoff(name, now)
   }
 
   handovers
+}
+
+fn Round.hand_over(edit self, name: Str, now: Duration) -> Handover? {
+  handover = try @projects[name].hand_over(@reserves, now)
+  if handover.reserve is some(judge) { @assign(judge, name) }
+  handover
+}
+
+fn Round.apply_cutoff(edit self, name: Str, now: Duration) {
+  edit entry = @projects[name]
+  if entry.status is not :open { return }
+  entry.apply_cutoff(now)
+  if entry.status is not :open { @reports.push_back(entry.report()) }
 }
 
 // Returns the time after which `advance` has work to do, or none if every project is finished.
@@ -97,6 +119,8 @@ pub fn Round.next_deadline(self) -> Duration? {
 }
 
 pub fn Round.shut_down(edit self, now: Duration) {
+  claim every _, entry in @projects { entry.status is not :open }
+
   for _, edit entry in @projects {
     if entry.status is not :open { continue }
     entry.shut_down(now)
@@ -104,4 +128,26 @@ pub fn Round.shut_down(edit self, now: Duration) {
   }
 }
 
-pub fn Round.take_report(edit self) -> Report? { @reports.pop_front() }
+pub fn Round.take_report(edit self) -> Report? {
+  claim if result is some(report) {
+    @taken_reports == old @taken_reports + [report]
+      and @projects.get(report.project) is some(entry)
+      and entry.status is not :open
+      and report.is_right_for(entry)
+  } else {
+    @taken_reports == old @taken_reports
+  }
+
+  // No project is reported twice, and none that has finished is left out.
+  claim if result is some(report) {
+    every earlier in old @taken_reports { earlier.project != report.project }
+  } else {
+    every name, entry in @projects {
+      entry.status is :open or any earlier in @taken_reports { earlier.project == name }
+    }
+  }
+
+  report = try @reports.pop_front()
+  @taken_reports = proof_only(@taken_reports + [report])
+  report
+}
