@@ -106,6 +106,10 @@ pub fn Project.new(
 
 fn Seat.is_scored(self) -> Bool { @progress is :scored(_) }
 
+pub spec fn Project.has_judge(self, judge: Str) -> Bool {
+  any seat in @seats { seat.judge == judge }
+}
+
 fn Project.find_seat(self, judge: Str) -> Size? { @seats.find_where(seat => seat.judge == judge) }
 
 // A reply at the very moment of the cutoff is still in time.
@@ -130,6 +134,7 @@ pub fn Project.needs_sending(self, judge: Str, now: Duration) -> Bool {
 
 pub fn Project.acknowledge(edit self, judge: Str) {
   claim @status == old @status and @seats.size == old @seats.size
+  claim every time: Duration { @is_due(time) == (old self).is_due(time) }
   claim every at, seat in old @seats {
     @seats[at]
       == if @status is :open and seat.judge == judge and seat.progress is :unacknowledged {
@@ -173,6 +178,11 @@ pub fn Project.record_score(edit self, judge: Str, points: Int, now: Duration) -
   // The project closes early only when none of its first three judges is outstanding.
   claim if result is :recorded {
     @status == if every at in 0..3 { @seats[at].progress is :scored(_) } { :closed } else { :open }
+  }
+
+  // A score makes nothing due any sooner.
+  claim every time: Duration {
+    if @is_due(time) { (old self).is_due(time) }
   }
 
   at = @find_seat(judge) else return :not_assigned

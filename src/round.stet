@@ -1,11 +1,14 @@
 // The whole round: every project, and the work that each judge has been given. It uses no ports.
 import ./project { Handover, Project, Report, Reserves, Verdict }
 
+spec data Assignment { project: Text, judge: Text }
+
 pub type Round {
   projects: Map<Text, Project>,
   reserves: Reserves,
   // For each judge, the projects that their tablet's task hasn't taken yet.
   new_assignments: Map<Text, Deque<Text>> = Map(),
+  taken_assignments: ProofOnly<List<Assignment>> = proof_only([]),
   // The reports of finished projects that haven't been taken yet.
   reports: Deque<Report> = Deque(),
   taken_reports: ProofOnly<List<Report>> = proof_only([]),
@@ -23,32 +26,69 @@ pub type Round {
     @projects.get(report.project) is some(entry) and report.is_right_for(entry)
   }
 
+  // Every judge on a panel is queued to be told of it, unless their tablet's task has that already.
+  claim every name, entry in @projects {
+    every seat in entry.seats {
+      is_queued(@new_assignments, seat.judge, name)
+        or @taken_assignments.has(Assignment { project: name, judge: seat.judge })
+    }
+  }
+
+spec fn is_queued(queues: Map<Text, Deque<Text>>, judge: Str, name: Str) -> Bool {
+  queues.get(judge) is some(waiting) and any queued in waiting { queued == name }
+}
+
 pub fn Round.new(projects: [Project], reserves: [Text]) -> Round {
   require projects.all(entry => entry.status is :open)
 
-  var round = Round {
-    projects: Map.of(projects, entry => (entry.name, entry)),
-    reserves: Map.of(reserves, judge => (judge, 0)),
-  }
-
+  var round = Round { projects: Map(), reserves: Map.of(reserves, judge => (judge, 0)) }
   for entry in projects {
-    for seat in entry.seats { round.assign(seat.judge, entry.name) }
+    for at, seat in entry.seats {
+      invariant every earlier in entry.seats[..at] {
+        is_queued(round.new_assignments, earlier.judge, entry.name)
+      }
+
+      assign(edit round.new_assignments, edit round.reserves, seat.judge, entry.name)
+    }
+
+    round.projects[entry.name] = entry
   }
 
   round
 }
 
-fn Round.assign(edit self, judge: Str, name: Str) {
-  @new_assignments.get_or_insert(judge, Deque()).push_back(name)
-  if edit @reserves.get(judge) is some(unscored) { unscored += 1 }
+fn assign(edit queues: Map<Text, Deque<Text>>, edit reserves: Reserves, judge: Str, name: Str) {
+  queues.get_or_insert(judge, Deque()).push_back(name)
+  if edit reserves.get(judge) is some(unscored) { unscored += 1 }
 }
 
 pub fn Round.take_assignment(edit self, judge: Str) -> Text? {
+  claim @taken_assignments
+    == if result is some(name) {
+      old @taken_assignments + [Assignment { project: name, judge }]
+    } else {
+      old @taken_assignments
+    }
+
+  // It returns none only once it has returned every project of this judge's.
+  claim if result is none {
+    every name, entry in @projects {
+      if entry.has_judge(judge) { @taken_assignments.has(Assignment { project: name, judge }) }
+    }
+  }
+
   edit waiting = @new_assignments.get(judge) else return none
-  waiting.pop_front()
+  name = try waiting.pop_front()
+  @taken_assignments = proof_only(@taken_assignments + [Assignment { project: name, judge }])
+  name
 }
 
 pub fn Round.needs_sending(self, name: Str, judge: Str, now: Duration) -> Bool {
+  claim result == any key, entry in @projects { key == name and entry.needs_sending(judge, now) }
+
+  // Nobody is asked to judge a project that they have a conflict with.
+  claim if result { not @projects[name].conflicts.has(judge) }
+
   @projects.get(name) is some(entry) and entry.needs_sending(judge, now)
 }
 
@@ -97,7 +137,7 @@ pub fn Round.advance(edit self, now: Duration) -> List<Handover> {
 
 fn Round.hand_over(edit self, name: Str, now: Duration) -> Handover? {
   handover = try @projects[name].hand_over(@reserves, now)
-  if handover.reserve is some(judge) { @assign(judge, name) }
+  if handover.reserve is some(judge) { assign(edit @new_assignments, edit @reserves, judge, name) }
   handover
 }
 
