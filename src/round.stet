@@ -15,6 +15,14 @@ pub type Round {
 }
   claim every name, entry in @projects { entry.name == name }
 
+  // No project or reserve joins or leaves the round.
+  claim every method {
+    every name: Text {
+      @projects.has(name) == (old @projects).has(name)
+        and @reserves.has(name) == (old @reserves).has(name)
+    }
+  }
+
   // A finished project has exactly one report, whether it's waiting or taken. An open one has none.
   claim every name, entry in @projects {
     @taken_reports.count(report => report.project == name)
@@ -63,6 +71,7 @@ fn assign(edit queues: Map<Text, Deque<Text>>, edit reserves: Reserves, judge: S
 }
 
 pub fn Round.take_assignment(edit self, judge: Str) -> Text? {
+  claim identical(@projects, old @projects)
   claim @taken_assignments
     == if result is some(name) {
       old @taken_assignments + [Assignment { project: name, judge }]
@@ -101,13 +110,45 @@ spec fn is_no_sooner(deadline: Duration?, previous: Duration?) -> Bool {
   }
 }
 
+spec fn are_same_except(
+  name: Str,
+  projects: Map<Text, Project>,
+  previous: Map<Text, Project>,
+) -> Bool {
+  every other: Text { other == name or projects.get(other) == previous.get(other) }
+}
+
+spec fn after_acknowledgment(entry: Project, judge: Str) -> Project {
+  var changed = entry
+  changed.acknowledge(judge)
+  changed
+}
+
+spec fn after_score(entry: Project, judge: Str, points: Int, now: Duration) -> (Project, Verdict) {
+  var changed = entry
+  verdict = changed.record_score(judge, points, now)
+  (changed, verdict)
+}
+
 pub fn Round.acknowledge(edit self, name: Str, judge: Str) {
+  claim are_same_except(name, @projects, old @projects)
+  claim if (old @projects).get(name) is some(entry) {
+    @projects.get(name) == after_acknowledgment(entry, judge)
+  }
+
   claim is_no_sooner(@next_deadline(), old @next_deadline())
 
   if edit @projects.get(name) is some(entry) { entry.acknowledge(judge) }
 }
 
 pub fn Round.record_score(edit self, name: Str, judge: Str, points: Int, now: Duration) -> Verdict {
+  claim are_same_except(name, @projects, old @projects)
+  claim if (old @projects).get(name) is some(entry) {
+    (@projects[name], result) == after_score(entry, judge, points, now)
+  } else {
+    result is :not_assigned
+  }
+
   claim is_no_sooner(@next_deadline(), old @next_deadline())
 
   edit entry = @projects.get(name) else return :not_assigned
@@ -169,6 +210,7 @@ pub fn Round.shut_down(edit self, now: Duration) {
 }
 
 pub fn Round.take_report(edit self) -> Report? {
+  claim identical(@projects, old @projects)
   claim if result is some(report) {
     @taken_reports == old @taken_reports + [report]
       and @projects.get(report.project) is some(entry)

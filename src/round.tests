@@ -20,6 +20,16 @@ test "an assignment needs sending until it's acknowledged, scored or cut off" {
   expect round.needs_sending("a", "cy", 30m) and not round.needs_sending("a", "cy", 31m)
 }
 
+test "an acknowledgment stops only its own assignment" {
+  var round = Round.new([fair("a", ["ann", "bo", "cy"]), fair("b", ["ann", "bo", "cy"])], ["ray"])
+  round.acknowledge("a", "ann")
+  round.acknowledge("a", "ray")  // Ray hasn't been assigned yet.
+  round.acknowledge("nothing", "bo")
+  _ = round.advance(11m)
+  (name, judge) = (each("a", "b"), each("ann", "bo", "ray"))
+  expect round.needs_sending(name, judge, 11m) == (name != "a" or judge != "ann")
+}
+
 test "work is spread among reserves by what they have yet to score" {
   var round = Round.new(
     [
