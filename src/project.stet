@@ -68,7 +68,7 @@ pub type Project {
       and @answer_within == old @answer_within
   }
 
-spec fn scores_held(seats: [Seat]) -> Int { seats.count(seat => seat.progress is :scored(_)) }
+pub spec fn scores_held(seats: [Seat]) -> Int { seats.count(seat => seat.progress is :scored(_)) }
 
 pub type PanelError = repeated(judge: Text) | conflicted(judge: Text)
 
@@ -201,7 +201,7 @@ fn Project.can_use_reserve(self, now: Duration) -> Bool {
 
 fn Seat.is_watched(self) -> Bool { not @is_scored() and not @is_handled }
 
-spec fn is_eligible(judge: Text, conflicts: [Text], seats: [Seat]) -> Bool {
+pub spec fn is_eligible(judge: Text, conflicts: [Text], seats: [Seat]) -> Bool {
   not conflicts.has(judge) and every seat in seats { seat.judge != judge }
 }
 
@@ -224,6 +224,8 @@ fn Project.choose_reserve(self, reserves: Reserves) -> Text? {
   chosen
 }
 
+pub spec fn handled_judges(project: Project) -> Int { project.seats.count(seat => seat.is_handled) }
+
 // Deals with one overdue judge, or returns none if there are no more.
 pub fn Project.hand_over(edit self, reserves: Reserves, now: Duration) -> Handover? {
   claim (result is not none)
@@ -236,7 +238,7 @@ pub fn Project.hand_over(edit self, reserves: Reserves, now: Duration) -> Handov
 
   // That judge is marked, so that they never get a second reserve. Nothing else about them changes.
   claim if result is some(handover) {
-    any seat in old @seats { seat.judge == handover.overdue }
+    handover.project == @name and any seat in old @seats { seat.judge == handover.overdue }
   }
 
   claim if result is some(handover) {
@@ -251,6 +253,8 @@ pub fn Project.hand_over(edit self, reserves: Reserves, now: Duration) -> Handov
       }
     }
   }
+
+  claim if result is not none { handled_judges(self) == handled_judges(old self) + 1 }
 
   // A reserve is added at the next rank, unless nobody is eligible.
   claim if result is some(handover) {

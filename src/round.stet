@@ -1,5 +1,7 @@
 // The whole round: every project, and the work that each judge has been given. It uses no ports.
-import ./project { Handover, Project, Report, Reserves, Verdict }
+import ./project {
+  Handover, Project, Report, Reserves, Verdict, handled_judges, is_eligible, scores_held,
+}
 
 spec data Assignment { project: Text, judge: Text }
 
@@ -161,18 +163,108 @@ pub fn Round.record_score(edit self, name: Str, judge: Str, points: Int, now: Du
   verdict
 }
 
+// Says that every judge has kept their rank and their reply, and that any new one has yet to reply.
+spec fn keeps_replies(entry: Project, previous: Project) -> Bool {
+  entry.cutoff == previous.cutoff
+    and entry.conflicts == previous.conflicts
+    and entry.seats.size >= previous.seats.size
+    and every at, seat in entry.seats {
+      if at < previous.seats.size {
+        seat.judge == previous.seats[at].judge and seat.progress == previous.seats[at].progress
+      } else {
+        seat.progress is :unacknowledged
+      }
+    }
+}
+
+// Says that the project has kept its replies, and has been finished just if its cutoff has passed.
+spec fn is_advanced(entry: Project, previous: Project, now: Duration) -> Bool {
+  keeps_replies(entry, previous)
+    and if previous.status is :open and now > previous.cutoff {
+      entry.seats == previous.seats
+        and entry.status == if scores_held(previous.seats) >= 3 { :closed } else { :incomplete }
+    } else {
+      entry.status == previous.status
+    }
+}
+
+// Says that a reserve was added for each judge who was dealt with, or that none is eligible any
+// more.
+spec fn has_its_reserves(entry: Project, previous: Project, reserves: Reserves) -> Bool {
+  entry.seats.size - previous.seats.size == handled_judges(entry) - handled_judges(previous)
+    or every judge, _ in reserves { not is_eligible(judge, entry.conflicts, entry.seats) }
+}
+
 // Finishes the projects whose cutoff has passed, and adds reserves for judges who are overdue.
 pub fn Round.advance(edit self, now: Duration) -> List<Handover> {
-  due = @projects.filter_map((name, entry) => {
-    if entry.next_deadline() is some(deadline) and now > deadline { copy name } else { none }
-  })
+  // No passed cutoff or overdue judge is left. At the very moment of a cutoff, though, it's too
+  // late for a reserve.
+  claim every _, entry in @projects { not entry.is_due(now) or now == entry.cutoff }
 
-  var handovers = List<Handover>()
-  for name in due {
-    while @hand_over(name, now) is some(handover) { handovers.push(handover) }
-    @apply_cutoff(name, now)
+  claim every name, entry in old @projects {
+    if entry.is_due(now) {
+      is_advanced(@projects[name], entry, now)
+        and has_its_reserves(@projects[name], entry, old @reserves)
+    } else {
+      @projects[name] == entry
+    }
   }
 
+  due = @due_projects(now)
+  var handovers = List<Handover>()
+  for at, name in due {
+    invariant every key, entry in old @projects {
+      @projects.get(key) is some(current)
+        and if due[..at].has(key) {
+          (not current.is_due(now) or now == current.cutoff)
+            and is_advanced(current, entry, now)
+            and has_its_reserves(current, entry, old @reserves)
+        } else {
+          current == entry
+        }
+    }
+
+    handovers.append(@advance_project(name, now))
+  }
+
+  handovers
+}
+
+fn Round.due_projects(self, now: Duration) -> List<Text> {
+  claim every name: Text {
+    result.has(name) == (@projects.get(name) is some(entry) and entry.is_due(now))
+  }
+
+  claim every at, name in result { not result[..at].has(name) }
+
+  @projects.filter_map((name, entry) => {
+    if entry.next_deadline() is some(deadline) and now > deadline { copy name } else { none }
+  })
+}
+
+fn Round.advance_project(edit self, name: Str, now: Duration) -> List<Handover> {
+  claim are_same_except(name, @projects, old @projects)
+  claim not @projects[name].is_due(now) or now == @projects[name].cutoff
+  claim is_advanced(@projects[name], old @projects[name], now)
+  claim has_its_reserves(@projects[name], old @projects[name], old @reserves)
+
+  var handovers = List<Handover>()
+  while @hand_over(name, now) is some(handover) {
+    invariant if (old @projects).get(name) is some(previous) {
+      @projects.get(name) is some(entry)
+        and entry.status == previous.status
+        and keeps_replies(entry, previous)
+        and (now <= entry.cutoff or entry == previous)
+    }
+
+    invariant if (old @projects).get(name) is some(previous) {
+      @projects.get(name) is some(entry) and has_its_reserves(entry, previous, old @reserves)
+    }
+
+    handovers.push(handover)
+  }
+
+  @apply_cutoff(name, now)
   handovers
 }
 
@@ -183,6 +275,9 @@ fn Round.hand_over(edit self, name: Str, now: Duration) -> Handover? {
 }
 
 fn Round.apply_cutoff(edit self, name: Str, now: Duration) {
+  claim is_advanced(@projects[name], old @projects[name], now)
+  claim @projects[name].seats == old @projects[name].seats
+
   edit entry = @projects[name]
   if entry.status is not :open { return }
   entry.apply_cutoff(now)
@@ -199,10 +294,31 @@ pub fn Round.next_deadline(self) -> Duration? {
   @projects.filter_map((_, entry) => entry.next_deadline()).min()
 }
 
-pub fn Round.shut_down(edit self, now: Duration) {
-  claim every _, entry in @projects { entry.status is not :open }
+// Says that the project is finished with its scores kept, and that only its cutoff can have closed
+// it.
+spec fn is_shut_down(entry: Project, previous: Project, now: Duration) -> Bool {
+  entry.seats == previous.seats
+    and entry.status
+      == if previous.status is not :open {
+        previous.status
+      } else if now > previous.cutoff and scores_held(previous.seats) >= 3 {
+        :closed
+      } else {
+        :incomplete
+      }
+}
 
-  for _, edit entry in @projects {
+pub fn Round.shut_down(edit self, now: Duration) {
+  claim every name, entry in old @projects { is_shut_down(@projects[name], entry, now) }
+
+  names = @projects.keys()
+  for at, name in names {
+    invariant every key, entry in old @projects {
+      @projects.get(key) is some(current)
+        and if names[..at].has(key) { is_shut_down(current, entry, now) } else { current == entry }
+    }
+
+    edit entry = @projects[name]
     if entry.status is not :open { continue }
     entry.shut_down(now)
     @reports.push_back(entry.report())
