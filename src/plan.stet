@@ -4,6 +4,7 @@ import settings
 import system
 import time
 import ./project { Project }
+import ./round
 
 // Even if every byte has to be escaped, a message with two such names fits in one datagram.
 type Name = Text where 1 <= it.size <= 5000
@@ -25,12 +26,13 @@ data ProjectEntry { name: Name, judges: [Text; 3], conflicts: List<Text>, cutoff
 
 pub data Tablet { judge: Text, address: settings.Peer }
 
-pub data Plan {
-  resend_every: Duration,
-  tablets: List<Tablet>,
-  reserves: List<Text>,
-  projects: List<Project>,
+pub type Plan {
+  pub readonly resend_every: Duration,
+  pub readonly tablets: List<Tablet>,
+  pub readonly reserves: List<Text>,
+  pub readonly projects: List<Project>,
 }
+  claim round.can_start(@projects)
 
 pub type Mistake =
   | repeated_judge(Text)

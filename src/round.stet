@@ -48,11 +48,27 @@ spec fn is_queued(queues: Map<Text, Deque<Text>>, judge: Str, name: Str) -> Bool
   queues.get(judge) is some(waiting) and any queued in waiting { queued == name }
 }
 
+// The worker waits for a report on each project. It would wait forever for one that shared
+// another's name, or that had finished before the round began.
+pub spec fn can_start(projects: [Project]) -> Bool {
+  every at, entry in projects {
+    entry.status is :open and every earlier in 0..at { projects[earlier].name != entry.name }
+  }
+}
+
 pub fn Round.new(projects: [Project], reserves: [Text]) -> Round {
-  require projects.all(entry => entry.status is :open)
+  proved require can_start(projects)
+
+  claim result.projects.size == projects.size
+  claim every entry in projects { result.projects.get(entry.name) == entry }
+  claim every judge: Text { result.reserves.has(judge) == reserves.has(judge) }
+  claim result.taken_reports == [] and result.taken_assignments == []
 
   var round = Round { projects: Map(), reserves: Map.of(reserves, judge => (judge, 0)) }
-  for entry in projects {
+  for added, entry in projects {
+    invariant round.projects.size == added
+    invariant every later in added..projects.size { not round.projects.has(projects[later].name) }
+
     for at, seat in entry.seats {
       invariant every earlier in entry.seats[..at] {
         is_queued(round.new_assignments, earlier.judge, entry.name)
