@@ -62,6 +62,12 @@ fn Link.send(self, message: ToTablet) { _ = Udp.write(@socket, json.encode(messa
 data Resend { project: Text, at: Duration }
 
 fn Link.send_assignments(self) {
+  claim before Link.send(_, message) {
+    message is :assignment(sent)
+      and sent.judge == @judge
+      and last Desk.needs_sending(sent.project, @judge, _) returned true
+  }
+
   var resends = Deque<Resend>()  // The soonest is first, since they all wait equally long.
   while @wait_for_turn(edit resends) is some(name) {
     if not Desk.needs_sending(name, @judge, @clock.now()) { continue }
@@ -115,6 +121,24 @@ fn Link.handle_reply(self, datagram: [u8]) {
 }
 
 fn Link.handle_score(self, score: Score) {
+  // The score goes to the round as it came, as this judge's, and with the time on the clock.
+  claim before Desk.record_score(name, judge, points, now) {
+    name == score.project
+      and judge == @judge
+      and points == score.points
+      and last RoundClock.now returned time
+      and time == now
+  }
+
+  // A receipt tells the judge what really became of it.
+  claim before Link.send(_, message) {
+    message is :receipt(receipt)
+      and receipt.project == score.project
+      and receipt.judge == @judge
+      and last Desk.record_score returned answer
+      and answer == receipt.verdict
+  }
+
   verdict = Desk.record_score(score.project, @judge, score.points, @clock.now())
   if verdict is :recorded {
     desk.reported.wake_all()
