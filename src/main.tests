@@ -1,5 +1,6 @@
 // These tests run the real main on a simulated machine.
 import json
+import tasks
 import unix
 import server/scenarios {
   CommandResult, HostProcess, run_command, start_command, udp_listen_at, wait, write_bytes,
@@ -59,6 +60,7 @@ test "a round file of the wrong shape is refused" with scenarios {
     expect refusal("resend_every", "resend_evry").contains("Did you mean resend_every_seconds?")
     expect refusal(`, "cy"]`, "]").contains("judges has the wrong number of items")
     expect refusal("180", "0").contains("cutoff_seconds: must be more than 0")
+    expect refusal("volcano", "v".repeat(5001)).contains("5000")
     expect run_command("missing.json").exit_code == 2
   })
 }
@@ -76,8 +78,8 @@ fn start_round() -> HostProcess {
 // Returns the next message that the tablet gets, or "" if none comes in time.
 fn next_message(judge: Str, timeout: Duration = 1s) -> Text { write_bytes(judge, "", timeout).body }
 
-fn assignment(judge: Str) -> Text {
-  `{"type":"assignment","project":"volcano","judge":"` + judge + `"}`
+fn assignment(judge: Str, name: Str = "volcano") -> Text {
+  `{"type":"assignment","project":"` + name + `","judge":"` + judge + `"}`
 }
 
 fn accept(judge: Str) {
@@ -85,10 +87,11 @@ fn accept(judge: Str) {
   _ = write_bytes(judge, `{"type":"ack","project":"volcano"}`, 1ms)
 }
 
-// Sends a score, and returns the verdict on its receipt.
+// Sends a score, and returns the verdict on its receipt, or "" if none comes.
 fn score(judge: Str, points: Int, name: Str = "volcano") -> Text {
   message = json.object().put("type", "score").put("project", name).put("points", points).finish()
-  write_bytes(judge, message, 1s).text_at("verdict")
+  receipt = write_bytes(judge, message, 1s)
+  if receipt.body == "" { "" } else { receipt.text_at("verdict") }
 }
 
 fn report(status: Str, scores: [(Int, Str, Int)]) -> Text {
@@ -119,6 +122,29 @@ test "an assignment is resent until it's acknowledged" with scenarios {
 
     accept("ann")
     expect next_message("ann", 30s) == ""
+  })
+}
+
+test "each of a judge's assignments is resent on its own time, by default every 2 seconds"
+    with scenarios {
+  with_round(() => {
+    // Ray has magnets from the start, and is added to volcano half a second later.
+    magnets =
+      `{"name": "magnets", "judges": ["ann", "bo", "ray"], "conflicts": [], "cutoff_seconds": 99}`
+    write_file(
+      "round.json",
+      round_file
+        .replace("180}", "180}, {magnets}")
+        .replace(": 60,", ": 0.5,")
+        .replace(`"resend_every_seconds": 5,`, ""),
+    )
+    _ = start_round()
+    for _ in 0..3 {
+      expect next_message("ray", 200ms) == assignment("ray", "magnets")
+      expect next_message("ray", 400ms) == ""
+      expect next_message("ray", 200ms) == assignment("ray")
+      expect next_message("ray", 1400ms) == ""
+    }
   })
 }
 
@@ -201,6 +227,26 @@ test "a signal reports an unfinished project with all of its scores" with scenar
   })
 }
 
+test "when scores race with a signal, the report has just those that got a receipt" with scenarios {
+  with_round(() => {
+    process = start_round()
+    judges: List<Text> = ["ann", "bo", "cy"]
+    for judge in judges { accept(judge) }
+    (_, verdicts) = simulate(only: [], () => {
+      tasks.all(() => process.signal(:term), () => tasks.map(judges, judge => score(judge, 5)))
+    })
+
+    var recorded = List<(Int, Str, Int)>()
+    for at, judge in judges {
+      if verdicts[at] == "recorded" { recorded.push((at + 1, judge, 5)) }
+    }
+
+    expect process.wait_for_exit(1s) == Int(unix.SignalKind.term.exit_code())
+    expect process.stdout()
+      == report(if recorded.size == 3 { "closed" } else { "incomplete" }, recorded)
+  })
+}
+
 test "if the output fails, the reports go to standard error" with scenarios {
   with_round(() => {
     process = start_round()
@@ -237,6 +283,17 @@ test "a socket that can't be opened is tried again" with scenarios {
     process = start_round()
     for judge in ["ann", "bo", "cy"] { expect next_message(judge, 6s) == assignment(judge) }
     expect process.stderr().contains("too many sockets are open")
+  })
+}
+
+test "a signal ends the round while a socket is still being tried" with scenarios {
+  with_round(() => {
+    Udp.connect.answer_next(each(:denied, :too_many, :malformed))
+    process = start_round()
+    wait(1s)
+    process.signal(:term)
+    expect process.wait_for_exit(1s) == Int(unix.SignalKind.term.exit_code())
+    expect process.stdout() == report("incomplete", [])
   })
 }
 
