@@ -21,7 +21,9 @@
 - A reply counts from when the worker reads it, and one at the very moment of a deadline is in time.
 - A judge's time runs from when they're assigned, even if their tablet is off. Acknowledging doesn't extend it.
 - A reserve may also be one of another project's first three judges. There's no cap on a reserve's work.
+- A judge who is first found overdue at or after the cutoff gets no reserve.
 - If no reserve is eligible, that's logged, and the project waits for the judges that it has.
+- A judge whose score was recorded gets `already_scored` for a repeat, even once the project is finished, and whether or not it was among the three.
 - A tablet isn't told when a project finishes without its score. It learns that from the `too_late` receipt, if the worker is still running.
 - Names are compared exactly, and a round file with an unknown judge or field is refused, so that a typo can't hide a conflict. A name has 1 to 5,000 bytes, so that each message fits in a datagram.
 - Nothing is saved, and a new run starts the round afresh. After a kill, the scores of unfinished projects are only in the log.

@@ -54,7 +54,32 @@ These hold for each project (src/project.stet), for any replies in any order, gi
 - While it's open, an assigned judge's first score is accepted up to the cutoff, and never after it. No score or rank changes later.
 - Nobody is assigned who has a conflict with it, or who is already judging it.
 - When its deadlines are checked before the cutoff and it has fewer than three scores, each overdue judge gets one reserve at the next rank, unless none is eligible.
+- A score that isn't recorded is `already_scored` if the project holds one from that judge, `not_assigned` if they aren't on its panel, and otherwise `too_late`.
+
+These hold for the round (src/round.stet), whatever calls the worker makes, in any order:
+
+- It has every project and reserve in the plan that it's given, and never gains or loses one.
+- It hands out exactly one report for each finished project, with the scores described above, and none for an open one. A shutdown finishes every project, and loses no score.
+- Every judge on a panel, including each reserve, is queued to be told of it.
+- An acknowledgment or a score is applied to the project that it names, and changes no other project.
+- Once deadlines have been checked, no open project is past its cutoff. Every overdue judge has had a reserve, unless none was eligible, the project holds three scores, or the check came at the very moment of its cutoff. A check changes no score or rank, and leaves a project with nothing due alone.
+- Its next deadline is neither early nor late: nothing is due up to that moment, and something is due at every later one. No reply brings it forward.
+
+These hold for the worker's tasks:
+
+- A link sends an assignment only after the round has said that it's needed, which it never says for a judge who has a conflict.
+- A score that has been decoded goes to the round unchanged, as that link's judge's and with the clock's time. Its receipt has the round's verdict.
+- The judging never uses the calls that block on a full log or output. Only the log's own task might, if it can't open standard error for itself.
+
+The proofs are about calls that return. They don't show that the worker never panics, or that its tasks make their calls, or make them on time.
 
 ## What's only tested
 
-Reading the round file, sending and resending, knowing which judge a reply is from, checking deadlines on time, spreading work among reserves, signals, and printing each report exactly once. The tests compare whole rounds with a slow model, play many tablets at once on a simulated network that loses, repeats and reorders messages, and run the built worker on 3,000 projects with real sockets.
+- Reading the round file into a plan. Its rules are checked at each start.
+- Encoding, sending and resending messages, and knowing which tablet a reply is from.
+- Waking the timekeeper on time, and waking a link or the printer when there's work for it.
+- Choosing the least busy reserve.
+- Printing each report that the round hands out, signals and exit codes.
+- What the log says, and that the judging goes on while nobody reads the log or the reports.
+
+The tests compare whole rounds with a slow model, play many tablets at once on a simulated network that loses, repeats and reorders messages, and race scores with a signal. Scripts run the built worker with real sockets, on 3,000 projects and with unread pipes.
