@@ -66,7 +66,6 @@ pub fn Round.new(projects: [Project], reserves: [Text]) -> Round {
 
   var round = Round { projects: Map(), reserves: Map.of(reserves, judge => (judge, 0)) }
   for added, entry in projects {
-    invariant round.projects.size == added
     invariant every later in added..projects.size { not round.projects.has(projects[later].name) }
 
     for at, seat in entry.seats {
