@@ -1,0 +1,70 @@
+"""What the scripts share: tablets that are real UDP sockets, and the built worker, $PROGRAM."""
+import contextlib
+import json
+import os
+import socket
+import subprocess
+
+PATIENCE = 20  # seconds to wait for anything that should come at once
+
+
+def project(name, judges, cutoff):
+    return {"name": name, "judges": judges, "conflicts": [], "cutoff_seconds": cutoff}
+
+
+def report(name, status, scores):
+    """Each score is a rank, a judge and their points."""
+    entries = [{"rank": rank, "judge": judge, "points": points} for rank, judge, points in scores]
+    return {"project": name, "status": status, "scores": entries}
+
+
+class Tablet(socket.socket):
+    def __init__(self):
+        super().__init__(socket.AF_INET, socket.SOCK_DGRAM)
+        self.bind(("127.0.0.1", 0))
+        self.settimeout(PATIENCE)
+
+    def await_assignment(self):
+        """Waits to hear from the worker, and sends everything there from then on."""
+        self.connect(self.recvfrom(65536)[1])
+
+    def send_score(self, name, points):
+        self.send(json.dumps({"type": "score", "project": name, "points": points}).encode())
+
+    def await_verdict(self):
+        while (message := json.loads(self.recv(65536)))["type"] != "receipt":
+            pass
+        return message["verdict"]
+
+
+@contextlib.contextmanager
+def running(projects, reserves=(), answer_within=600, stdout=subprocess.PIPE, stderr=subprocess.DEVNULL):
+    """Starts a round, and gives its worker and each judge's tablet."""
+    judges = {judge for entry in projects for judge in entry["judges"]} | set(reserves)
+    tablets = {judge: Tablet() for judge in sorted(judges)}
+    round_file = {
+        "answer_within_seconds": answer_within,
+        "judges": [
+            {"name": judge, "tablet": f"127.0.0.1:{tablet.getsockname()[1]}"}
+            for judge, tablet in tablets.items()
+        ],
+        "reserves": reserves,
+        "projects": projects,
+    }
+    with open("round.json", "w") as file:
+        json.dump(round_file, file)
+
+    worker = subprocess.Popen([os.environ["PROGRAM"], "round.json"], stdout=stdout, stderr=stderr)
+    try:
+        yield worker, tablets
+    finally:
+        worker.kill()
+        worker.wait()
+        for tablet in tablets.values():
+            tablet.close()
+
+
+def final_reports(worker):
+    """Waits for the worker to end, and returns its reports by project."""
+    output, _ = worker.communicate(timeout=PATIENCE)
+    return sorted(map(json.loads, output.splitlines()), key=lambda each: each["project"])
