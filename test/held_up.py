@@ -3,7 +3,9 @@
 
 This needs real sockets, since the simulated network stamps a datagram only as it's read.
 """
+import contextlib
 import os
+import random
 import signal
 import time
 
@@ -14,7 +16,7 @@ JUDGES = ["ann", "bo", "cy"]
 
 def hold_up(worker):
     worker.send_signal(signal.SIGSTOP)
-    os.waitpid(worker.pid, os.WUNTRACED)
+    os.waitid(os.P_PID, worker.pid, os.WSTOPPED | os.WEXITED | os.WNOWAIT)
 
 
 def test_unread_score_displaces_the_reserve():
@@ -53,5 +55,59 @@ def test_unread_scores_outlast_a_signal():
         assert worker.returncode == -signal.SIGTERM
 
 
+def test_drawn_round(seed):
+    """Scores come at random times around two cutoffs, and the worker is held up for a random part.
+
+    Each report has just the scores that were sent before its cutoff.
+    """
+    draw = random.Random(seed)
+    judges = [f"judge{n}" for n in range(draw.choice([10, 100, 500]))]
+    has_signal = seed % 2 == 0
+    cutoffs = [1, 600 if has_signal else 2]
+    projects = [project(f"{n:03}", draw.sample(judges, 3), draw.choice(cutoffs)) for n in range(200)]
+    hold_at = draw.uniform(0, 0.9)
+    steps = [(hold_at, "hold"), (draw.uniform(hold_at, 4), "resume")]
+    for entry in projects:
+        for rank, judge in enumerate(entry["judges"], 1):
+            steps.append((draw.uniform(0, 2.5), (entry, (rank, judge, draw.randrange(100)))))
+
+    in_time, too_close = {entry["name"]: [] for entry in projects}, set()
+    earliest_start = time.monotonic()
+    with running(projects) as (worker, tablets):
+        for tablet in tablets.values():
+            tablet.await_assignment()
+        latest_start = time.monotonic()
+
+        for at, step in sorted(steps, key=lambda each: each[0]):
+            if at > 2.5:  # The worker stays held up until the end.
+                break
+            time.sleep(max(latest_start + at - time.monotonic(), 0))
+            if step == "hold":
+                hold_up(worker)
+            elif step == "resume":
+                worker.send_signal(signal.SIGCONT)
+            else:
+                entry, score = step
+                cutoff, before = entry["cutoff_seconds"], time.monotonic()
+                with contextlib.suppress(ConnectionRefusedError):  # The round may have just ended.
+                    tablets[score[1]].send_score(entry["name"], score[2])
+                if time.monotonic() < earliest_start + cutoff:
+                    in_time[entry["name"]].append(score)
+                elif before <= latest_start + cutoff:
+                    too_close.add((entry["name"], score))  # Only the worker knows when it started.
+
+        if has_signal:
+            worker.terminate()
+        worker.send_signal(signal.SIGCONT)
+
+        for got, (name, scores) in zip(final_reports(worker), in_time.items(), strict=True):
+            reported = [tuple(each.values()) for each in got["scores"]]
+            scores += [score for score in reported if (name, score) in too_close]
+            status = "closed" if len(scores) == 3 else "incomplete"
+            assert got == report(name, status, sorted(scores)), (seed, got, scores)
+
+
 test_unread_score_displaces_the_reserve()
 test_unread_scores_outlast_a_signal()
+for number in range(6):
+    test_drawn_round(number)
