@@ -18,7 +18,7 @@
 
 ## Other rules
 - A score is any whole number that fits in 64 bits, since the spec gives no scale. A message that can't be read is logged and gets no reply.
-- A reply counts from when the worker reads it, and one at the very moment of a deadline is in time.
+- A reply counts from when it reaches the worker's machine, even if the worker is held up and reads it later. One at the very moment of a deadline is in time. The system holds a few hundred unread messages from each tablet, and any more are lost, as on the network.
 - A judge's time runs from when they're assigned, even if their tablet is off. Acknowledging doesn't extend it.
 - A reserve may also be one of another project's first three judges. There's no cap on a reserve's work.
 - A judge who is first found overdue at or after the cutoff gets no reserve.

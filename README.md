@@ -68,7 +68,8 @@ These hold for the round (src/round.stet), whatever calls the worker makes, in a
 These hold for the worker's tasks:
 
 - A link sends an assignment only after the round has said that it's needed, which it never says for a judge who has a conflict.
-- A score that has been decoded goes to the round unchanged, as that link's judge's and with the clock's time. Its receipt has the round's verdict.
+- A score that has been decoded goes to the round unchanged, as that link's judge's and with the time worked out for its own datagram's arrival. Its receipt has the round's verdict.
+- Deadlines are checked, and the round is shut down, only at a time read from the clock, and only after a wait for the replies up to then.
 - The judging never uses the calls that block on a full log or output. Only the log's own task might, if it can't open standard error for itself.
 
 The proofs are about calls that return. They don't show that the worker never panics, or that its tasks make their calls, or make them on time.
@@ -77,9 +78,10 @@ The proofs are about calls that return. They don't show that the worker never pa
 
 - Reading the round file into a plan. Its rules are checked at each start.
 - Encoding, sending and resending messages, and knowing which tablet a reply is from.
+- Working out when a reply arrived, and that the wait for unread replies gets them all.
 - Waking the timekeeper on time, and waking a link or the printer when there's work for it.
 - Choosing the least busy reserve.
 - Printing each report that the round hands out, signals and exit codes.
 - What the log says, and that the judging goes on while nobody reads the log or the reports.
 
-The tests compare whole rounds with a slow model, play many tablets at once on a simulated network that loses, repeats and reorders messages, and race scores with a signal. Scripts run the built worker with real sockets, on 3,000 projects and with unread pipes.
+The tests compare whole rounds with a slow model, play many tablets at once on a simulated network that loses, repeats and reorders messages, and race scores with a signal. Scripts run the built worker with real sockets, on 3,000 projects, with unread pipes, and paused at random times.

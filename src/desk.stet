@@ -1,5 +1,6 @@
 // What the worker's tasks share. A call of Desk runs with no other task in between, so replies and
 // deadlines take effect one at a time.
+import sockets
 import tasks
 import ./round { Round }
 
@@ -22,7 +23,26 @@ const assigned = tasks.Notify.new()
 // This is woken when the judge has a new assignment.
 pub fn assigned_to(judge: Str) -> tasks.Notify { assigned.derive_from_text(judge) }
 
+// When the replies that the links have lately read arrived, which shows whether they're behind.
+pub type Arrivals { earliest: Duration? = none }
+
+pub fn Arrivals.new() -> Arrivals { Arrivals {} }
+
+fn Arrivals.note(edit self, arrived: Duration) { @earliest = min(arrived, @earliest else arrived) }
+
+// Returns the earliest time that has been noted since the last call.
+fn Arrivals.take_earliest(edit self) -> Duration? { @earliest.take() }
+
+pub shared port Inbox = Arrivals { note, take_earliest }
+
 // Times come from the steady clock, so setting the machine's date moves no deadline.
 pub data RoundClock { start: MonotonicTime }
 
 pub fn RoundClock.now(self) -> Duration { Clock.monotonic() - @start }
+
+// The system stamps a datagram with the date, so only its age is used. That would be negative if
+// the date had been set back since.
+pub fn RoundClock.arrival_of(self, received: sockets.Received) -> Duration {
+  age = if received.time is some(stamp) { max(Clock.now() - stamp, 0s) } else { 0s }
+  @now() - age
+}

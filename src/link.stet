@@ -3,8 +3,9 @@
 // socket says which judge a reply is from.
 import json { Json }
 import net
+import sockets { Datagrams }
 import tasks
-import ./desk { Desk, RoundClock }
+import ./desk { Desk, Inbox, RoundClock }
 import ./logbook
 import ./plan { Tablet }
 import ./project { Verdict }
@@ -29,6 +30,9 @@ type Link { judge: Text, socket: net.Socket, clock: RoundClock, resend_every: Du
 // Talks to the tablet until the task is canceled.
 pub fn serve(tablet: Tablet, clock: RoundClock, resend_every: Duration) {
   socket = open_socket(tablet, resend_every) else return
+
+  // A system that can't stamp a reply with its arrival leaves it to count from when it's read.
+  _ = Datagrams.set_option(socket, :timestamps, :on)
   link = Link { judge: tablet.judge, socket, clock, resend_every }
   tasks.all(() => link.send_assignments(), () => link.receive_replies())
 }
@@ -92,23 +96,33 @@ fn Link.wait_for_turn(self, edit resends: Deque<Resend>) -> Text? {
 }
 
 fn Link.receive_replies(self) {
+  // A score counts from when its own datagram arrived.
+  claim before Desk.record_score(_, _, _, now) {
+    last Datagrams.receive returned :ok(received)
+      and RoundClock.arrival_of(_, received) returned now
+  }
+
   // Yielding lets deadlines and other tablets have a turn, however fast this one sends.
   while tasks.yield_now() {
     var datagram = List<u8>()
-    match Udp.receive(@socket, edit datagram, max_datagram_bytes) {
-      :ok(_, _) => @handle_reply(datagram)
-      :refused => {}  // Nothing is listening on the tablet yet.
+    match Datagrams.receive(@socket, edit datagram, max_datagram_bytes) {
+      :ok(received) => {
+        arrived = @clock.arrival_of(received)
+        Inbox.note(arrived)
+        @handle_reply(datagram, arrived)
+      }
       :canceled | :timed_out => return
-      :closed | :malformed => {
+      :failed(:closed) | :malformed => {
         // The rest of the round goes on, and reserves take over this judge's projects.
         logbook.line("can't hear the tablet of {@judge} any more: its socket has failed")
         return
       }
+      :failed(_) => {}  // An earlier message wasn't delivered, as when the tablet is off.
     }
   }
 }
 
-fn Link.handle_reply(self, datagram: [u8]) {
+fn Link.handle_reply(self, datagram: [u8], arrived: Duration) {
   reply = json.decode<FromTablet>(datagram) catch e {
     logbook.complaint("ignored a message from the tablet of {@judge}: {e}")
     return
@@ -116,18 +130,14 @@ fn Link.handle_reply(self, datagram: [u8]) {
 
   match reply {
     :ack(ack) => Desk.acknowledge(ack.project, @judge)
-    :score(score) => @handle_score(score)
+    :score(score) => @handle_score(score, arrived)
   }
 }
 
-fn Link.handle_score(self, score: Score) {
-  // The score goes to the round as it came, as this judge's, and with the time on the clock.
+fn Link.handle_score(self, score: Score, arrived: Duration) {
+  // The score goes to the round as it came, as this judge's, and with the time that it arrived.
   claim before Desk.record_score(name, judge, points, now) {
-    name == score.project
-      and judge == @judge
-      and points == score.points
-      and last RoundClock.now returned time
-      and time == now
+    name == score.project and judge == @judge and points == score.points and now == arrived
   }
 
   // A receipt tells the judge what really became of it.
@@ -139,7 +149,7 @@ fn Link.handle_score(self, score: Score) {
       and answer == receipt.verdict
   }
 
-  verdict = Desk.record_score(score.project, @judge, score.points, @clock.now())
+  verdict = Desk.record_score(score.project, @judge, score.points, arrived)
   if verdict is :recorded {
     desk.reported.wake_all()
     logbook.line("{score.project}: {@judge} scored {score.points}")

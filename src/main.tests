@@ -270,10 +270,21 @@ test "a tablet that's switched on late still gets its assignment" with scenarios
 
 test "a socket that fails doesn't end the round" with scenarios {
   with_round(() => {
-    Udp.receive.answer_next(:closed)
+    Datagrams.receive.answer_next(:failed(:closed))
     outcome = run_command("round.json")
     expect outcome.stderr.contains("its socket has failed")
     expect outcome.exit_code == 1 and outcome.stdout == report("incomplete", [])
+  })
+}
+
+test "a tablet is still heard after the network reports an error, or without stamps"
+    with scenarios {
+  with_round(() => {
+    Datagrams.set_option.answer_next(:failed(:absent))
+    Datagrams.receive.answer_next(:failed(each(:refused, :unreachable, :denied, :other)))
+    _ = start_round()
+    for judge in ["ann", "bo", "cy"] { accept(judge) }
+    for judge in ["ann", "bo", "cy"] { expect score(judge, 5) == "recorded" }
   })
 }
 
@@ -318,5 +329,16 @@ test "after a kill, the log has each score and each reserve" with scenarios {
       `"volcano": cy is overdue, and no reserve is eligible`,
       `"volcano": bo scored 80`,
     ]
+  })
+}
+
+test "setting the machine's date moves no deadline and no reply" with scenarios {
+  with_round(() => {
+    process = start_round()
+    for judge in ["ann", "bo", "cy"] { accept(judge) }
+    scenarios.move_clock(each(24h, -24h))
+    expect score("bo", 80) == "recorded"
+    expect process.wait_for_exit(179s) is none and process.wait_for_exit(2s) == 1
+    expect process.stdout() == report("incomplete", [(2, "bo", 80)])
   })
 }

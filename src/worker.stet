@@ -2,7 +2,7 @@
 import io
 import json
 import tasks
-import ./desk { Desk, RoundClock }
+import ./desk { Arrivals, Desk, Inbox, RoundClock }
 import ./link
 import ./logbook
 import ./plan { Plan }
@@ -28,36 +28,60 @@ pub fn run(round_plan: Plan) -> Outcome {
   outcome
 }
 
-// A cancel ends the judging, but not the printing.
+// A cancel reaches only the timekeeper, which then shuts the round down.
 fn judge_projects(round_plan: Plan) -> Outcome {
+  // The round acts on a time from the clock, and only after waiting for the replies up to then.
+  claim before Desk.advance(now) { RoundClock.now returned now and catch_up(now) returned true }
+  claim before Desk.shut_down(now) { RoundClock.now returned now and catch_up(now) returned _ }
+
   clock = RoundClock { start: Clock.monotonic() }
-  with Desk = Round.new(round_plan.projects, round_plan.reserves) {
+  with Desk = Round.new(round_plan.projects, round_plan.reserves), Inbox = Arrivals.new() {
     tasks.cancel_when(
-      () => tasks.uncanceled(forever, () => print_reports(round_plan.projects.size)),
-      () => collect_scores(round_plan, clock),
+      () => tasks.uncanceled(forever, () => serve_until_reported(round_plan, clock)),
+      () => {
+        keep_time(clock)
+        tasks.uncanceled(forever, () => shut_down(clock.now()))
+      },
     )
   }
 }
 
-// Runs until it's canceled, and then ends whichever projects are unfinished.
-fn collect_scores(round_plan: Plan, clock: RoundClock) {
-  tasks.all(
-    () => keep_time(clock),
+fn serve_until_reported(round_plan: Plan, clock: RoundClock) -> Outcome {
+  tasks.cancel_when(
+    () => print_reports(round_plan.projects.size),
     () => tasks.map(
       round_plan.tablets,
       tablet => link.serve(tablet, clock, round_plan.resend_every),
     ),
   )
-
-  Desk.shut_down(clock.now())
-  desk.reported.wake_all()
 }
 
+// Runs until every project has finished or the task is canceled.
 fn keep_time(clock: RoundClock) {
   while Desk.next_deadline() is some(deadline) {
     if tasks.sleep(sleep_time(deadline - clock.now())) is not :woke { return }
-    for handover in Desk.advance(clock.now()) { announce(handover) }
+    now = clock.now()
+    if not catch_up(now) { return }
+    for handover in Desk.advance(now) { announce(handover) }
     desk.reported.wake_all()
+  }
+}
+
+fn shut_down(now: Duration) {
+  _ = catch_up(now)
+  Desk.shut_down(now)
+  desk.reported.wake_all()
+}
+
+// Waits until the links have read every reply that had arrived by `time`, or returns false if the
+// task is canceled. A link reads in order of arrival, so they have caught up once a turn goes by in
+// which none reads anything that old. A flood of newer messages can't put that off.
+fn catch_up(time: Duration) -> Bool {
+  loop {
+    // The first sleep wakes each link that has a reply waiting, and the second lets them all run.
+    if tasks.sleep(1ms) is not :woke or tasks.sleep(0s) is not :woke { return false }
+    earliest = Inbox.take_earliest() else return true
+    if earliest > time { return true }
   }
 }
 
