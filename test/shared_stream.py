@@ -4,8 +4,10 @@ import contextlib
 import json
 import os
 import pty
+import random
 import re
 import signal
+import socket
 import time
 
 from tablets import project, report, running
@@ -45,5 +47,19 @@ def test_terminal():
     check_round(pty.openpty, names, chunk_size=500)
 
 
-signal.alarm(50)
+def open_sockets():
+    return [end.detach() for end in socket.socketpair()]
+
+
+def test_drawn_rounds(open_stream):
+    """Names have any size that's allowed, and the reader takes any amount at a time."""
+    draw = random.Random(open_stream.__name__)
+    for count, max_size in [(1000, 50), (200, 5000)]:
+        names = [str(n).zfill(draw.randint(1, max_size)) for n in range(count)]
+        check_round(open_stream, names, chunk_size=draw.randint(500, 5000))
+
+
+signal.alarm(100)
 test_terminal()
+for kind in [pty.openpty, os.pipe, open_sockets]:
+    test_drawn_rounds(kind)
