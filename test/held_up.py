@@ -3,7 +3,6 @@
 
 This needs real sockets, since the simulated network stamps a datagram only as it's read.
 """
-import contextlib
 import os
 import random
 import signal
@@ -16,7 +15,7 @@ JUDGES = ["ann", "bo", "cy"]
 
 def hold_up(worker):
     worker.send_signal(signal.SIGSTOP)
-    os.waitid(os.P_PID, worker.pid, os.WSTOPPED | os.WEXITED | os.WNOWAIT)
+    os.waitpid(worker.pid, os.WUNTRACED)
 
 
 def test_unread_score_displaces_the_reserve():
@@ -62,11 +61,11 @@ def test_drawn_round(seed):
     """
     draw = random.Random(seed)
     judges = [f"judge{n}" for n in range(draw.choice([10, 100, 500]))]
-    has_signal = seed % 2 == 0
-    cutoffs = [1, 600 if has_signal else 2]
+    cutoffs = [1, 2, 600]  # The last keeps the worker's ports from going to another script.
     projects = [project(f"{n:03}", draw.sample(judges, 3), draw.choice(cutoffs)) for n in range(200)]
-    hold_at = draw.uniform(0, 0.9)
-    steps = [(hold_at, "hold"), (draw.uniform(hold_at, 4), "resume")]
+    steps = [(draw.uniform(0, 0.9), "hold")]
+    if seed % 2:  # Otherwise it's still held up when the signal comes.
+        steps.append((draw.uniform(1, 2.5), "resume"))
     for entry in projects:
         for rank, judge in enumerate(entry["judges"], 1):
             steps.append((draw.uniform(0, 2.5), (entry, (rank, judge, draw.randrange(100)))))
@@ -79,8 +78,6 @@ def test_drawn_round(seed):
         latest_start = time.monotonic()
 
         for at, step in sorted(steps, key=lambda each: each[0]):
-            if at > 2.5:  # The worker stays held up until the end.
-                break
             time.sleep(max(latest_start + at - time.monotonic(), 0))
             if step == "hold":
                 hold_up(worker)
@@ -89,15 +86,13 @@ def test_drawn_round(seed):
             else:
                 entry, score = step
                 cutoff, before = entry["cutoff_seconds"], time.monotonic()
-                with contextlib.suppress(ConnectionRefusedError):  # The round may have just ended.
-                    tablets[score[1]].send_score(entry["name"], score[2])
+                tablets[score[1]].send_score(entry["name"], score[2])
                 if time.monotonic() < earliest_start + cutoff:
                     in_time[entry["name"]].append(score)
                 elif before <= latest_start + cutoff:
                     too_close.add((entry["name"], score))  # Only the worker knows when it started.
 
-        if has_signal:
-            worker.terminate()
+        worker.terminate()
         worker.send_signal(signal.SIGCONT)
 
         for got, (name, scores) in zip(final_reports(worker), in_time.items(), strict=True):

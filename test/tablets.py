@@ -26,7 +26,10 @@ class Tablet(socket.socket):
 
     def await_assignment(self):
         """Waits to hear from the worker, and sends everything there from then on."""
-        self.connect(self.recvfrom(65536)[1])
+        while True:
+            datagram, sender = self.recvfrom(65536)
+            if json.loads(datagram)["type"] == "assignment":  # Another script's score may stray here.
+                return self.connect(sender)
 
     def send_score(self, name, points):
         self.send(json.dumps({"type": "score", "project": name, "points": points}).encode())
