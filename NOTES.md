@@ -15,6 +15,7 @@
 6. An assignment is sent again until it's acknowledged, scored or its project is finished.
 7. Every project is reported once. One that's short at its cutoff, or unfinished at shutdown, is reported as incomplete with every score that it got.
 8. A slow reader of the reports or of the log doesn't hold up the judging.
+9. A report is one whole line, even if the log goes to the same place.
 
 ## Other rules
 - A score is any whole number that fits in 64 bits, since the spec gives no scale. A message that can't be read is logged and gets no reply.

@@ -53,17 +53,27 @@ pub fn complaint(message: LogLine) {
   added.wake_all()
 }
 
-// Writes the lines to standard error, until the task is canceled.
+// Writes the lines to standard error, until the task is canceled. If a write fails, there's nowhere
+// left to say so.
 pub fn write_lines() {
-  stream = Exec.standard_stream(:error)
-  while added.wait_for_item(() => Logbook.oldest()) is :ok(text) {
-    // One line goes at a time, so that a report on the same pipe doesn't land inside it. If the
-    // write fails, there's nowhere left to say so.
-    match stream {
-      :ok(connection) => _ = Net.write(connection, "{text}\n")
-      :failed(_) => io.print_error(text)
-    }
+  if shares_stream_with_reports() {
+    // A write may go out in parts, so it has to take turns with the reports' writes.
+    write_each(text => io.write_stdout("{text}\n") catch _ {})
+  } else if Exec.standard_stream(:error) is :ok(connection) {
+    write_each(text => _ = Net.write(connection, "{text}\n"))
+  } else {
+    write_each(text => io.print_error(text))
+  }
+}
 
+// That's so in a terminal, or after `2>&1`. If there's no telling, the log keeps to its own stream.
+fn shares_stream_with_reports() -> Bool {
+  io.is_same_file("/dev/stdout", "/dev/stderr") catch _ { false }
+}
+
+fn write_each(write: fn(Str)) {
+  while added.wait_for_item(() => Logbook.oldest()) is :ok(text) {
+    write(text)
     if tasks.is_canceled() { return }
     Logbook.remove_oldest()
     written.wake_all()
