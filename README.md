@@ -68,7 +68,7 @@ These hold for the round (src/round.stet), whatever calls the worker makes, in a
 These hold for the worker's tasks:
 
 - A link sends an assignment only after the round has said that it's needed, which it never says for a judge who has a conflict.
-- A score that has been decoded goes to the round unchanged, as that link's judge's and with the time worked out for its own datagram's arrival. Its receipt has the round's verdict.
+- Every score or acknowledgment that has been decoded goes to the round unchanged, as from the judge whose tablet the link was given. A score goes with the time worked out for its own datagram's arrival, and its receipt has the round's verdict.
 - Deadlines are checked, and the round is shut down, only at a time read from the clock, and only after a wait for the replies up to then.
 - The judging never uses the calls that block on a full log or output. Only the log's own task might, if it can't open standard error for itself.
 

@@ -29,6 +29,10 @@ type Link { judge: Text, socket: net.Socket, clock: RoundClock, resend_every: Du
 
 // Talks to the tablet until the task is canceled.
 pub fn serve(tablet: Tablet, clock: RoundClock, resend_every: Duration) {
+  // Whatever comes from this tablet is its own judge's.
+  claim before Desk.record_score(_, judge, _, _) { judge == tablet.judge }
+  claim before Desk.acknowledge(_, judge) { judge == tablet.judge }
+
   socket = open_socket(tablet, resend_every) else return
 
   // A system that can't stamp a reply with its arrival leaves it to count from when it's read.
@@ -123,6 +127,19 @@ fn Link.receive_replies(self) {
 }
 
 fn Link.handle_reply(self, datagram: [u8], arrived: Duration) {
+  // The round is told just what the message says, and of every message that can be read.
+  claim before Desk.record_score(name, _, points, _) {
+    json.decode<FromTablet> returned :score(Score { project: name, points })
+  }
+
+  claim before Desk.acknowledge(name, _) {
+    json.decode<FromTablet> returned :ack(Ack { project: name })
+  }
+
+  claim json.decode<FromTablet>(datagram) failed _
+    or Desk.record_score called
+    or Desk.acknowledge called
+
   reply = json.decode<FromTablet>(datagram) catch e {
     logbook.complaint("ignored a message from the tablet of {@judge}: {e}")
     return
