@@ -47,6 +47,8 @@ A judge is known only by their tablet's address, and nothing is encrypted, so us
 
 ## What's proved
 
+Once the round file has been parsed and accepted, the plan has its reserves and its projects, each with just the judges, conflicts and time limits that were written (src/plan.stet).
+
 These hold for each project (src/project.stet), for any replies in any order, given the times and names that the worker passes in:
 
 - A closed project reports exactly three scores, from the earliest-assigned judges whose scores were accepted. An incomplete one reports every score that it accepted.
@@ -76,7 +78,7 @@ The proofs are about calls that return. They don't show that the worker never pa
 
 ## What's only tested
 
-- Reading the round file into a plan. Its rules are checked at each start.
+- Parsing the round file, matching judges to tablets, and which files are refused. Those rules are checked at each start.
 - Encoding, sending and resending messages, and knowing which tablet a reply is from.
 - Working out when a reply arrived, and that the wait for unread replies gets them all.
 - Waking the timekeeper on time, and waking a link or the printer when there's work for it.

@@ -3,7 +3,7 @@ import json { Json }
 import settings
 import system
 import time
-import ./project { Project }
+import ./project { Project, Seat }
 import ./round
 
 // Even if every byte has to be escaped, a message with two such names fits in one datagram.
@@ -58,8 +58,28 @@ Mistake is Shown {
 }
 
 // Call this inside `settings.load`, since the file names hosts.
-pub fn read(path: Path) -> Plan {
-  file = settings.read_json<RoundFile>(path)
+pub fn read(path: Path) -> Plan { to_plan(settings.read_json<RoundFile>(path)) }
+
+// Says that the project is just as the organizer wrote it, with every conflict.
+spec fn ProjectEntry.describes(self, made: Project, answer_within: Duration) -> Bool {
+  made.name == @name
+    and made.conflicts == @conflicts
+    and made.cutoff == @cutoff_seconds
+    and made.answer_within == answer_within
+    and made.seats.size == 3
+    and every at in 0..3 {
+      made.seats[at] == Seat { judge: @judges[at], due: answer_within }
+    }
+}
+
+fn to_plan(file: RoundFile) -> Plan {
+  claim if succeeds {
+    result.reserves == file.reserves
+      and result.projects.size == file.projects.size
+      and every at, entry in file.projects {
+        entry.describes(result.projects[at], file.answer_within_seconds)
+      }
+  }
 
   var judges = Set<Text>(), tablets = List<Tablet>()
   for judge in file.judges {
