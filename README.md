@@ -64,7 +64,7 @@ These hold for the round (src/round.stet), whatever calls the worker makes, in a
 - It hands out exactly one report for each finished project, with the scores described above, and none for an open one. A shutdown finishes every project, and loses no score.
 - Every judge on a panel, including each reserve, is queued to be told of it.
 - An acknowledgment or a score is applied to the project that it names, and changes no other project.
-- Once deadlines have been checked, no open project is past its cutoff. Every overdue judge has had a reserve, unless none was eligible, the project holds three scores, or the check came at the very moment of its cutoff. A check changes no score or rank, and leaves a project with nothing due alone.
+- Once deadlines have been checked, no open project is past its cutoff. Every overdue judge has had a reserve, unless none was eligible, the project holds three scores, or the check came at the very moment of its cutoff. A check adds nobody but a listed reserve, at most one for each overdue judge, with the full time to answer. It changes no score, rank or judge's deadline, and leaves a project with nothing due alone.
 - Its next deadline is neither early nor late: nothing is due up to that moment, and something is due at every later one. No reply brings it forward.
 
 These hold for the worker's tasks:

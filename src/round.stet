@@ -210,6 +210,29 @@ spec fn has_its_reserves(entry: Project, previous: Project, reserves: Reserves) 
     or every judge, _ in reserves { not is_eligible(judge, entry.conflicts, entry.seats) }
 }
 
+// Says that only overdue judges were dealt with, that nobody's time was changed, and that whoever
+// was added is a reserve with the full time to answer.
+spec fn is_only_for_overdue(
+  entry: Project,
+  previous: Project,
+  reserves: Reserves,
+  now: Duration,
+) -> Bool {
+  entry.answer_within == previous.answer_within
+    and entry.seats.size - previous.seats.size <= handled_judges(entry) - handled_judges(previous)
+    and every at, seat in entry.seats {
+      if at < previous.seats.size {
+        seat.due == previous.seats[at].due
+          and (seat.is_handled == previous.seats[at].is_handled
+            or (seat.is_handled and now > seat.due and seat.progress is not :scored(_)))
+      } else {
+        reserves.has(seat.judge)
+          and seat.due == now + entry.answer_within
+          and (not seat.is_handled or now > seat.due)
+      }
+    }
+}
+
 // Finishes the projects whose cutoff has passed, and adds reserves for judges who are overdue.
 pub fn Round.advance(edit self, now: Duration) -> List<Handover> {
   // No passed cutoff or overdue judge is left. At the very moment of a cutoff, though, it's too
@@ -220,6 +243,7 @@ pub fn Round.advance(edit self, now: Duration) -> List<Handover> {
     if entry.is_due(now) {
       is_advanced(@projects[name], entry, now)
         and has_its_reserves(@projects[name], entry, old @reserves)
+        and is_only_for_overdue(@projects[name], entry, old @reserves, now)
     } else {
       @projects[name] == entry
     }
@@ -234,6 +258,7 @@ pub fn Round.advance(edit self, now: Duration) -> List<Handover> {
           (not current.is_due(now) or now == current.cutoff)
             and is_advanced(current, entry, now)
             and has_its_reserves(current, entry, old @reserves)
+            and is_only_for_overdue(current, entry, old @reserves, now)
         } else {
           current == entry
         }
@@ -262,6 +287,7 @@ fn Round.advance_project(edit self, name: Str, now: Duration) -> List<Handover> 
   claim not @projects[name].is_due(now) or now == @projects[name].cutoff
   claim is_advanced(@projects[name], old @projects[name], now)
   claim has_its_reserves(@projects[name], old @projects[name], old @reserves)
+  claim is_only_for_overdue(@projects[name], old @projects[name], old @reserves, now)
 
   var handovers = List<Handover>()
   while @hand_over(name, now) is some(handover) {
@@ -274,6 +300,11 @@ fn Round.advance_project(edit self, name: Str, now: Duration) -> List<Handover> 
 
     invariant if (old @projects).get(name) is some(previous) {
       @projects.get(name) is some(entry) and has_its_reserves(entry, previous, old @reserves)
+    }
+
+    invariant if (old @projects).get(name) is some(previous) {
+      @projects.get(name) is some(entry)
+        and is_only_for_overdue(entry, previous, old @reserves, now)
     }
 
     handovers.push(handover)
