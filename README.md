@@ -85,6 +85,6 @@ The proofs are about calls that return. They don't show that the worker never pa
 - Choosing the least busy reserve.
 - Printing each report that the round hands out, signals and exit codes.
 - That lines stay whole when the reports and the log go to the same place.
-- What the log says, and that the judging goes on while nobody reads the log or the reports.
+- What the log says, and that the judging goes on while nobody reads the log or the reports, or a tablet floods it.
 
-The tests compare whole rounds with a slow model, play many tablets at once on a simulated network that loses, repeats and reorders messages, and race scores with a signal. Scripts run the built worker with real sockets, on 3,000 projects, with unread pipes, and paused at random times.
+The tests compare whole rounds with a slow model, play many tablets at once on a simulated network that loses, repeats and reorders messages, and race scores with a signal. Scripts run the built worker with real sockets, on 3,000 projects, with unread pipes, with a tablet that floods it, and paused at random times.

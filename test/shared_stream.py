@@ -6,7 +6,6 @@ import os
 import pty
 import random
 import re
-import signal
 import socket
 import time
 
@@ -59,7 +58,6 @@ def test_drawn_rounds(open_stream):
         check_round(open_stream, names, chunk_size=draw.randint(500, 5000))
 
 
-signal.alarm(100)
 test_terminal()
 for kind in [pty.openpty, os.pipe, open_sockets]:
     test_drawn_rounds(kind)

@@ -2,6 +2,7 @@
 import contextlib
 import json
 import os
+import signal
 import socket
 import subprocess
 
@@ -40,6 +41,10 @@ class Tablet(socket.socket):
         return message["verdict"]
 
 
+def give_up(*_):
+    raise TimeoutError("the worker is stuck")
+
+
 @contextlib.contextmanager
 def running(projects, reserves=(), answer_within=600, stdout=subprocess.PIPE, stderr=subprocess.DEVNULL):
     """Starts a round, and gives its worker and each judge's tablet."""
@@ -57,6 +62,8 @@ def running(projects, reserves=(), answer_within=600, stdout=subprocess.PIPE, st
     with open("round.json", "w") as file:
         json.dump(round_file, file)
 
+    signal.signal(signal.SIGALRM, give_up)
+    signal.alarm(2 * PATIENCE)
     worker = subprocess.Popen([os.environ["PROGRAM"], "round.json"], stdout=stdout, stderr=stderr)
     try:
         yield worker, tablets
