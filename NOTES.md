@@ -5,6 +5,10 @@
 - **What if a project holds three scores at shutdown, but an earlier judge could still reply?** Here it's unfinished, so it's reported as incomplete with all of its scores.
 - **What if one of a project's first three judges has a conflict with it?** The spec only bars reserves. Here the round is refused before anything is sent, so that the organizer can mend it.
 - **May a judge change a score?** Here, no. Messages can overtake each other, so the first score to arrive stands.
+- **May two judges have the same tablet?** Here, yes, and each assignment names its judge. So a mistyped address can give one person two of a project's scores, or a project that they have a conflict with. Refusing the round would catch that, but would bar a shared tablet.
+- **Should the round start if the worker can't open a socket for every judge?** Here, yes. Each judge needs one, so those past the system's hard limit on open files are logged and tried again, but hear nothing. The round could be refused instead.
+- **Should a socket that fails be replaced?** Here, no. That's logged, the judge isn't heard again, and reserves take over. A new socket would have a new port, so every unscored assignment would have to be sent again.
+- **Should the log have a limit?** Here it has none while it's being read, so a tablet that floods the worker with nonsense can add some 40 MB a second to a log file. Complaints could be counted instead, after so many from each tablet.
 
 ## Rules that must always hold
 1. A project closes with exactly three scores, from the earliest-assigned judges who answered by its cutoff, whatever order their replies came in.
@@ -14,14 +18,14 @@
 5. Each overdue judge gets one reserve, at the next rank, if one is eligible and could still count.
 6. An assignment is sent again until it's acknowledged, scored or its project is finished.
 7. Every project is reported once. One that's short at its cutoff, or unfinished at shutdown, is reported as incomplete with every score that it got.
-8. A slow reader of the reports or of the log doesn't hold up the judging.
+8. A slow reader of the reports or of the log doesn't hold up the judging. The exception is a stalled terminal that the worker can't open for itself, such as another user's. Sending and reserves then wait for it, though replies still count from when they arrived.
 9. A report is one whole line, even if the log goes to the same place.
 
 ## Other rules
 - A score is any whole number that fits in 64 bits, since the spec gives no scale. A message that can't be read is logged and gets no reply.
 - A reply counts from when it reaches the worker's machine, even if the worker is held up and reads it later. One at the very moment of a deadline is in time. The system holds a few hundred unread messages from each tablet, and any more are lost, as on the network.
 - A judge's time runs from when they're assigned, even if their tablet is off. Acknowledging doesn't extend it.
-- A reserve may also be one of another project's first three judges. There's no cap on a reserve's work.
+- A reserve may also be one of another project's first three judges. There's no cap on a reserve's work, and an assignment that finished without their score still counts as part of it.
 - A judge who is first found overdue at or after the cutoff gets no reserve.
 - If no reserve is eligible, that's logged, and the project waits for the judges that it has.
 - A judge whose score was recorded gets `already_scored` for a repeat, even once the project is finished, and whether or not it was among the three.

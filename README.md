@@ -72,7 +72,7 @@ These hold for the worker's tasks:
 - A link sends an assignment only after the round has said that it's needed, which it never says for a judge who has a conflict.
 - Every score or acknowledgment that has been decoded goes to the round unchanged, as from the judge whose tablet the link was given. A score goes with the time worked out for its own datagram's arrival, and its receipt has the round's verdict.
 - Deadlines are checked, and the round is shut down, only at a time read from the clock, and only after a wait for the replies up to then.
-- The judging never uses the calls that block on a full log or output. Only the log's own task might, if it can't open standard error for itself.
+- The judging never uses the calls that always block on a full log or output. The log's own task may, if it can't open standard error. The other calls can still block on a terminal that the worker can't open for itself (NOTES.md, rule 8).
 
 The proofs are about calls that return. They don't show that the worker never panics, or that its tasks make their calls, or make them on time.
 
