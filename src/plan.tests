@@ -1,0 +1,77 @@
+// These tests give the real main round files whose judges may share a tablet.
+import json
+import server/scenarios { CommandResult, run_command, udp_listen_at, write_bytes }
+import ./main
+
+// Ann, bo and cy judge volcano. Ray and sue are reserves if they're listed, and ray has a conflict.
+fn round_file(tablets: [(Str, Str)]) -> Text {
+  judges =
+    tablets.map(((name, tablet)) => json.object().put("name", name).put("tablet", tablet).finish())
+  reserves = tablets.filter_map(((name, _)) => if name is "ray" | "sue" { copy name } else { none })
+  conflicts = reserves.filter(name => name == "ray")
+  """
+    \{"answer_within_seconds": 0.2, "judges": [{judges.join(",")}],
+     "reserves": {json.encode(reserves)},
+     "projects": [\{"name": "volcano", "judges": ["ann", "bo", "cy"],
+                   "conflicts": {json.encode(conflicts)}, "cutoff_seconds": 0.5}]}
+    """
+}
+
+fn run_round(tablets: [(Str, Str)]) -> CommandResult {
+  scenarios.write_file("round.json", round_file(tablets))
+  run_command("round.json")
+}
+
+fn expect_refused(tablets: [(Str, Str)], names: Str) {
+  expect run_round(tablets)
+    == CommandResult { exit_code: 2, stderr: "collect: {names} have the same tablet\n" }
+}
+
+fn expect_started(tablets: [(Str, Str)]) {
+  outcome = run_round(tablets)
+  expect outcome.exit_code == 1
+  expect outcome.stdout.lines() == [`{"project":"volcano","status":"incomplete","scores":[]}`]
+}
+
+const ann: (Str, Str) = ("ann", "127.0.0.1:7001")
+const bo: (Str, Str) = ("bo", "127.0.0.1:7002")
+const cy: (Str, Str) = ("cy", "127.0.0.1:7003")
+
+test "nothing is sent if a reserve's address is that of a judge with a conflict" with scenarios {
+  scenarios.run(main.main, autostart: false, () => {
+    udp_listen_at("ann", 7001)
+    udp_listen_at("ray", 7004)
+    expect_refused(
+      [ann, bo, cy, ("ray", "127.0.0.1:7004"), ("sue", "127.0.0.1:7004")],
+      "ray and sue",
+    )
+    for judge in ["ann", "ray"] { expect write_bytes(judge, "", 1s).body == "" }
+  })
+}
+
+test "a shared tablet is refused however it's spelled, and even if its judges have no work"
+    with scenarios {
+  scenarios.run(main.main, autostart: false, () => {
+    expect_refused([ann, bo, ("cy", "127.0.0.1:7001")], "ann and cy")
+    expect_refused([("ann", "localhost:7001"), ("bo", "LOCALHOST:7001"), cy], "ann and bo")
+    expect_refused([ann, bo, ("cy", "127.0.0.1:07002")], "bo and cy")
+    expect_refused(
+      [("dee", "127.0.0.1:7009"), ann, bo, cy, ("eve", "127.0.0.1:7009")],
+      "dee and eve",
+    )
+    expect_refused([ann, bo, cy, ("Di Ek", "[::A]:1"), ("Zoë", "[::a]:1")], "Di Ek and Zoë")
+    expect_refused([ann, bo, cy, ("d\ni", "a:1"), ("e\nk", "a:1")], `d\x0ai and e\x0ak`)
+  })
+}
+
+test "tablets that share only a host, a port or their digits are accepted" with scenarios {
+  scenarios.run(main.main, autostart: false, () => {
+    expect_started([ann, ("bo", "127.0.0.2:7001"), cy, ("ray", "127.0.0.2:7003")])
+    expect_started([
+      ("ann", "127.0.0.1:17001"),
+      ("bo", "127.0.0.11:7001"),
+      ("cy", "127.0.0.1:1700"),
+    ])
+    expect_started([ann, ("bo", "localhost:7001"), ("cy", "localhost.:7001")])
+  })
+}
