@@ -26,6 +26,16 @@ data ProjectEntry { name: Name, judges: [Text; 3], conflicts: List<Text>, cutoff
 
 pub data Tablet { judge: Text, address: settings.Peer }
 
+spec fn is_same_tablet(a: settings.Peer, b: settings.Peer) -> Bool {
+  a.port.number() == b.port.number() and a.host.lower_ascii() == b.host.lower_ascii()
+}
+
+spec fn are_all_different(tablets: [Tablet]) -> Bool {
+  every at, tablet in tablets {
+    every earlier in 0..at { not is_same_tablet(tablets[earlier].address, tablet.address) }
+  }
+}
+
 pub type Plan {
   pub readonly resend_every: Duration,
   pub readonly tablets: List<Tablet>,
@@ -33,6 +43,9 @@ pub type Plan {
   pub readonly projects: List<Project>,
 }
   claim round.can_start(@projects)
+
+  // A judge is known only by their tablet, so no two may have the same one.
+  claim are_all_different(@tablets)
 
 pub type Mistake =
   | repeated_judge(Text)

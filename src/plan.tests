@@ -75,3 +75,41 @@ test "tablets that share only a host, a port or their digits are accepted" with 
     expect_started([ann, ("bo", "localhost:7001"), ("cy", "localhost.:7001")])
   })
 }
+
+// Spellings with the same number are of one host, or of one port.
+table HostSpelling | text: Str    | host: Int {
+  lower            | "tab-a.test" | 1
+  upper            | "TAB-A.TEST" | 1
+  mixed            | "Tab-a.tesT" | 1
+  other_name       | "tab-b.test" | 2
+  numeric          | "127.0.0.1"  | 3
+  longer_numeric   | "127.0.0.11" | 4
+  lower_v6         | "[fd00::a]"  | 5
+  upper_v6         | "[FD00::A]"  | 5
+}
+
+table PortSpelling | text: Str | port: Int {
+  plain            | "7001"    | 7001
+  padded           | "07001"   | 7001
+  longer           | "17001"   | 17001
+}
+
+type Addresses = List<(HostSpelling, PortSpelling)> where 3 <= it.size <= 7
+
+test "a round is refused just if a tablet is shared, with the first judge to repeat one" (
+  addresses: Addresses,
+) with scenarios {
+  names: List<Str> = ["cy", "ann", "bo", "sue", "eve", "ray", "dee"]
+  written = addresses.map(((host, port)) => "{host.text}:{port.text}")
+  tablets = List.filled_by(written.size, at => (names[at], written[at][..]))
+  meant = addresses.map(((host, port)) => (host.host, port.port))
+  scenarios.run(main.main, autostart: false, () => {
+    for at, tablet in meant {
+      earlier = meant[..at].find(tablet) else continue
+      expect_refused(tablets, "{names[earlier]} and {names[at]}")
+      return
+    }
+
+    expect_started(tablets)
+  })
+}
