@@ -5,7 +5,6 @@
 - **What if a project holds three scores at shutdown, but an earlier judge could still reply?** Here it's unfinished, so it's reported as incomplete with all of its scores.
 - **What if one of a project's first three judges has a conflict with it?** The spec only bars reserves. Here the round is refused before anything is sent, so that the organizer can mend it.
 - **May a judge change a score?** Here, no. Messages can overtake each other, so the first score to arrive stands.
-- **May two judges have the same tablet?** Here, yes, and each assignment names its judge. So a mistyped address can give one person two of a project's scores, or a project that they have a conflict with. Refusing the round would catch that, but would bar a shared tablet.
 - **Should the round start if the worker can't open a socket for every judge?** Here, yes. Each judge needs one, so those past the system's hard limit on open files are logged and tried again, but hear nothing. The round could be refused instead.
 - **Should a socket that fails be replaced?** Here, no. That's logged, the judge isn't heard again, and reserves take over. A new socket would have a new port, so every unscored assignment would have to be sent again.
 - **Should the log have a limit?** Here it has none while it's being read, so a tablet that floods the worker with nonsense can add some 40 MB a second to a log file. Complaints could be counted instead, after so many from each tablet.
@@ -20,6 +19,7 @@
 7. Every project is reported once. One that's short at its cutoff, or unfinished at shutdown, is reported as incomplete with every score that it got.
 8. A slow reader of the reports or of the log doesn't hold up the judging. The exception is a stalled terminal that the worker can't open for itself, such as another user's. Sending and reserves then wait for it, though replies still count from when they arrived.
 9. A report is one whole line, even if the log goes to the same place.
+10. No round starts in which two listed judges have the same tablet, as README.md defines that. Tablets that differ are never a reason to refuse one.
 
 ## Other rules
 - A score is any whole number that fits in 64 bits, since the spec gives no scale. A message that can't be read is logged and gets no reply.
@@ -31,6 +31,7 @@
 - A judge whose score was recorded gets `already_scored` for a repeat, even once the project is finished, and whether or not it was among the three.
 - A tablet isn't told when a project finishes without its score. It learns that from the `too_late` receipt, if the worker is still running.
 - Names are compared exactly, and a round file with an unknown judge or field is refused, so that a typo can't hide a conflict. A name has 1 to 5,000 bytes, so that each message fits in a datagram.
+- The refusal of a shared tablet names the first listed judge whose tablet an earlier judge has, after that earlier judge. Neither name is quoted.
 - Nothing is saved, and a new run starts the round afresh. After a kill, the scores of unfinished projects are only in the log.
 - While nobody reads the log, its lines wait in memory, where a kill loses them. Once 1,000 are waiting, messages that can't be read are counted and not logged one by one. No other line is left out.
 - The worker doesn't exit until its reports and its log have been written. After a signal it waits only 5 seconds for the log, unless that holds reports.

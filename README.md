@@ -32,6 +32,8 @@ See [example/round.json](example/round.json).
 | `reserves` | The judges who may be added. The eligible one with the fewest unscored assignments is chosen, and the first listed wins a tie |
 | `projects` | Each one's `name`, its three `judges` in order of rank, the judges who have declared `conflicts` with it, and its `cutoff_seconds` from the start of the round |
 
+Each judge needs a tablet of their own, even one who has no work. Otherwise the file is refused, as in `collect: ray and sue have the same tablet`. Two tablets are the same if their ports are the same number and their hosts differ at most in letter case. No name is looked up for this, so a host's name and its numeric address still pass as two tablets. So do two names for one host, and two spellings of an IPv6 address such as `[::1]` and `[0::1]`.
+
 ## What a tablet does
 
 It listens for UDP datagrams, each of which is one JSON object. It replies from that same address and port, to wherever the assignment came from.
@@ -47,7 +49,7 @@ A judge is known only by their tablet's address, and nothing is encrypted, so us
 
 ## What's proved
 
-Once the round file has been parsed and accepted, the plan has its reserves and its projects, each with just the judges, conflicts and time limits that were written (src/plan.stet).
+Once the round file has been parsed and accepted, the plan has its reserves and its projects, each with just the judges, conflicts and time limits that were written (src/plan.stet). Each judge has the tablet that was parsed for them, and no two have the same one. The search for a shared tablet finds one only if there is one, and then it finds the first judge to repeat one and the judge who had it.
 
 These hold for each project (src/project.stet), for any replies in any order, given the times and names that the worker passes in:
 
@@ -78,7 +80,7 @@ The proofs are about calls that return. They don't show that the worker never pa
 
 ## What's only tested
 
-- Parsing the round file, matching judges to tablets, and which files are refused. Those rules are checked at each start.
+- Parsing the round file and its addresses, which other files are refused, and what a refusal says. Those rules are checked at each start.
 - Encoding, sending and resending messages, and knowing which tablet a reply is from.
 - Working out when a reply arrived, and that the wait for unread replies gets them all.
 - Waking the timekeeper on time, and waking a link or the printer when there's work for it.

@@ -51,6 +51,7 @@ pub type Mistake =
   | repeated_judge(Text)
   | repeated_project(Text)
   | bad_address(judge: Text)
+  | shared_tablet(earlier: Text, later: Text)
   | unknown_reserve(Text)
   | unknown_judge(name: Text, judge: Text)
   | bad_panel(name: Text, project.PanelError)
@@ -61,6 +62,9 @@ Mistake is Shown {
       :repeated_judge(judge) => "there are two judges named {judge}"
       :repeated_project(name) => "there are two projects named {name}"
       :bad_address(judge) => "the tablet of {judge} isn't HOST:PORT"
+      // A name that begins a LogLine would be quoted, even if it's one plain word.
+      :shared_tablet(earlier, later) =>
+        system.unquoted_line("{earlier} and {later} have the same tablet")
       :unknown_reserve(judge) => "the reserve {judge} isn't among the judges"
       :unknown_judge(name, judge) => "project {name}: {judge} isn't among the judges"
       :bad_panel(name, :repeated(judge)) => "project {name}: {judge} is assigned twice"
@@ -94,11 +98,23 @@ fn to_plan(file: RoundFile) -> Plan {
       }
   }
 
+  // Each judge has the tablet that was written for them.
+  claim if succeeds {
+    result.tablets.size == file.judges.size and every at, entry in file.judges {
+      result.tablets[at].judge == entry.name
+        and settings.parse_peer(entry.tablet) == result.tablets[at].address
+    }
+  }
+
   var judges = Set<Text>(), tablets = List<Tablet>()
   for judge in file.judges {
     if not judges.add(judge.name) { fail Mistake.repeated_judge(judge.name) }
     address = settings.parse_peer(judge.tablet) else fail Mistake.bad_address(judge.name)
     tablets.push(Tablet { judge: judge.name, address })
+  }
+
+  if find_shared_tablet(tablets) is some((earlier, later)) {
+    fail Mistake.shared_tablet(tablets[earlier].judge, tablets[later].judge)
   }
 
   for judge in file.reserves {
@@ -112,6 +128,32 @@ fn to_plan(file: RoundFile) -> Plan {
   }
 
   Plan { resend_every: file.resend_every_seconds, tablets, reserves: file.reserves, projects }
+}
+
+fn Tablet.key(self) -> (Text, Int) { (@address.host.lower_ascii(), @address.port.number()) }
+
+// Finds the first tablet that repeats an earlier one, and returns the positions of both. It looks
+// no name up.
+fn find_shared_tablet(tablets: [Tablet]) -> (Size, Size)? {
+  claim (result is none) == are_all_different(tablets)
+  claim if result is some((earlier, later)) {
+    earlier < later < tablets.size
+      and is_same_tablet(tablets[earlier].address, tablets[later].address)
+      and are_all_different(tablets[..later])
+  }
+
+  var positions = Map<(Text, Int), Size>()
+  for at, tablet in tablets {
+    invariant are_all_different(tablets[..at])
+    invariant every earlier in 0..at { positions.has(tablets[earlier].key()) }
+    invariant every key, earlier in positions { earlier < at and tablets[earlier].key() == key }
+
+    key = tablet.key()
+    if positions.get(key) is some(earlier) { return (earlier, at) }
+    positions[key] = at
+  }
+
+  none
 }
 
 fn ProjectEntry.to_project(self, known_judges: Set<Text>, answer_within: Duration) -> Project {
