@@ -41,6 +41,18 @@ class Tablet(socket.socket):
         return message["verdict"]
 
 
+def full_pipe():
+    """Returns the two ends of a pipe that's full of blank lines, with no room for one more byte."""
+    reader, writer = os.pipe()
+    os.set_blocking(writer, False)
+    for size in [4096, 1]:
+        with contextlib.suppress(BlockingIOError):
+            while True:
+                os.write(writer, b"\n" * size)
+    os.set_blocking(writer, True)
+    return reader, writer
+
+
 def give_up(*_):
     raise TimeoutError("the worker is stuck")
 
