@@ -342,3 +342,29 @@ test "setting the machine's date moves no deadline and no reply" with scenarios 
     expect process.stdout() == report("incomplete", [(2, "bo", 80)])
   })
 }
+
+const half_point = `{"type":"score","project":"v","points":87.5}`
+
+test "a tablet that repeats an unreadable message adds 12 lines to the log, and can still score"
+    with scenarios {
+  with_round(() => {
+    process = start_round()
+    for judge in ["ann", "bo", "cy"] { accept(judge) }
+    for _ in 0..500 { expect write_bytes("ann", half_point, 1ms).body == "" }
+    for judge in ["ann", "bo", "cy"] { expect score(judge, 5) == "recorded" }
+    expect process.wait_for_exit(1s) == 0
+    expect process.stdout() == report("closed", [(1, "ann", 5), (2, "bo", 5), (3, "cy", 5)])
+
+    log = process.stderr().lines()
+    expect log.size == 16
+    expect log[..10].all(line => line.starts_with("ignored a message from the tablet of ann: "))
+    expect log[10..] == [
+      "further unreadable messages from the tablet of ann will only be counted",
+      `"volcano": ann scored 5`,
+      `"volcano": bo scored 5`,
+      `"volcano": cy scored 5`,
+      "ignored 490 more from the tablet of ann",
+      "1 closed, 0 incomplete",
+    ]
+  })
+}
