@@ -7,7 +7,6 @@
 - **May a judge change a score?** Here, no. Messages can overtake each other, so the first score to arrive stands.
 - **Should the round start if the worker can't open a socket for every judge?** Here, yes. Each judge needs one, so those past the system's hard limit on open files are logged and tried again, but hear nothing. The round could be refused instead.
 - **Should a socket that fails be replaced?** Here, no. That's logged, the judge isn't heard again, and reserves take over. A new socket would have a new port, so every unscored assignment would have to be sent again.
-- **Should the log have a limit?** Here it has none while it's being read, so a tablet that floods the worker with nonsense can add some 40 MB a second to a log file. Complaints could be counted instead, after so many from each tablet.
 
 ## Rules that must always hold
 1. A project closes with exactly three scores, from the earliest-assigned judges who answered by its cutoff, whatever order their replies came in.
@@ -20,9 +19,11 @@
 8. A slow reader of the reports or of the log doesn't hold up the judging. The exception is a stalled terminal that the worker can't open for itself, such as another user's. Sending and reserves then wait for it, though replies still count from when they arrived.
 9. A report is one whole line, even if the log goes to the same place.
 10. No round starts in which two listed judges have the same tablet, as README.md defines that. Tablets that differ are never a reason to refuse one.
+11. However much a tablet sends that can't be read, it adds at most 12 lines to the log. Every such message that the worker reads is either logged or counted.
+12. No score or reserve is ever left out of the log to make room.
 
 ## Other rules
-- A score is any whole number that fits in 64 bits, since the spec gives no scale. A message that can't be read is logged and gets no reply.
+- A score is any whole number that fits in 64 bits, since the spec gives no scale.
 - A reply counts from when it reaches the worker's machine, even if the worker is held up and reads it later. One at the very moment of a deadline is in time. The system holds a few hundred unread messages from each tablet, and any more are lost, as on the network.
 - A judge's time runs from when they're assigned, even if their tablet is off. Acknowledging doesn't extend it.
 - A reserve may also be one of another project's first three judges. There's no cap on a reserve's work, and an assignment that finished without their score still counts as part of it.
@@ -31,7 +32,7 @@
 - A judge whose score was recorded gets `already_scored` for a repeat, even once the project is finished, and whether or not it was among the three.
 - A tablet isn't told when a project finishes without its score. It learns that from the `too_late` receipt, if the worker is still running.
 - Names are compared exactly, and a round file with an unknown judge or field is refused, so that a typo can't hide a conflict. A name has 1 to 5,000 bytes, so that each message fits in a datagram.
-- The refusal of a shared tablet names the first listed judge whose tablet an earlier judge has, after that earlier judge. Neither name is quoted.
+- The refusal of a shared tablet names the first listed judge whose tablet an earlier judge has, after that earlier judge. Neither name is quoted there, though the log quotes a judge's name that isn't one plain word.
 - Nothing is saved, and a new run starts the round afresh. After a kill, the scores of unfinished projects are only in the log.
-- While nobody reads the log, its lines wait in memory, where a kill loses them. Once 1,000 are waiting, messages that can't be read are counted and not logged one by one. No other line is left out.
+- While nobody reads the log, its lines wait in memory, where a kill loses them. A kill also loses the totals of unreadable messages.
 - The worker doesn't exit until its reports and its log have been written. After a signal it waits only 5 seconds for the log, unless that holds reports.

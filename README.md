@@ -45,6 +45,8 @@ It listens for UDP datagrams, each of which is one JSON object. It replies from 
 | tablet | `{"type":"score","project":"volcano","points":90}` | Until it gets a receipt, or the worker has gone |
 | worker | `{"type":"receipt","project":"volcano","judge":"ann","verdict":"recorded"}` | For each copy of a score. The other verdicts are `already_scored`, `too_late` and `not_assigned` |
 
+A message that can't be read gets no reply, and the first 10 from each tablet are logged. At the 11th, the log says `further unreadable messages from the tablet of ann will only be counted`. When the round ends, also by a signal, it says `ignored 490 more from the tablet of ann` if that tablet sent 500. These lines are in the round file's order of judges, just before the count of closed and incomplete projects. The tablet's readable messages are still handled.
+
 A judge is known only by their tablet's address, and nothing is encrypted, so use a network that you trust.
 
 ## What's proved
@@ -73,6 +75,7 @@ These hold for the worker's tasks:
 
 - A link sends an assignment only after the round has said that it's needed, which it never says for a judge who has a conflict.
 - Every score or acknowledgment that has been decoded goes to the round unchanged, as from the judge whose tablet the link was given. A score goes with the time worked out for its own datagram's arrival, and its receipt has the round's verdict.
+- Each message that can't be decoded is counted once, against its own tablet. A tablet's first 11 add one line each to the log's queue, and later ones add none. A message that can be decoded adds a line just if it's a score that was recorded. Adding a line never drops or changes one that's waiting (src/logbook.stet).
 - Deadlines are checked, and the round is shut down, only at a time read from the clock, and only after a wait for the replies up to then.
 - The judging never uses the calls that always block on a full log or output. The log's own task may, if it can't open standard error. The other calls can still block on a terminal that the worker can't open for itself (NOTES.md, rule 8).
 
@@ -87,6 +90,7 @@ The proofs are about calls that return. They don't show that the worker never pa
 - Choosing the least busy reserve.
 - Printing each report that the round hands out, signals and exit codes.
 - That lines stay whole when the reports and the log go to the same place.
-- What the log says, and that the judging goes on while nobody reads the log or the reports, or a tablet floods it.
+- What the log says, including each reserve and the totals of unreadable messages at the end, and that its waiting lines are all written.
+- That the judging goes on while nobody reads the log or the reports, or a tablet floods it.
 
-The tests compare whole rounds with a slow model, play many tablets at once on a simulated network that loses, repeats and reorders messages, and race scores with a signal. Scripts run the built worker with real sockets, on 3,000 projects, with unread pipes, with a tablet that floods it, and paused at random times.
+The tests compare whole rounds, their logs and the refusal of shared tablets with slow models, play many tablets at once on a simulated network that loses, repeats and reorders messages, and race scores with a signal. Scripts run the built worker with real sockets, on 3,000 projects, with unread and full pipes, with a tablet that floods it, and paused at random times.

@@ -6,7 +6,7 @@ import net
 import sockets { Datagrams }
 import tasks
 import ./desk { Desk, Inbox, RoundClock }
-import ./logbook
+import ./logbook { Logbook }
 import ./plan { Tablet }
 import ./project { Verdict }
 
@@ -140,8 +140,14 @@ fn Link.handle_reply(self, datagram: [u8], arrived: Duration) {
     or Desk.record_score called
     or Desk.acknowledge called
 
+  // Each unreadable message is one complaint about this tablet. Only a new score adds any other
+  // line.
+  claim Logbook.add_complaint.calls.size == if json.decode<FromTablet> failed _ { 1 } else { 0 }
+  claim before Logbook.add_complaint(judge, _) { judge == @judge }
+  claim Logbook.add.calls.size == if Desk.record_score returned :recorded { 1 } else { 0 }
+
   reply = json.decode<FromTablet>(datagram) catch e {
-    logbook.complaint("ignored a message from the tablet of {@judge}: {e}")
+    logbook.complaint(@judge, "ignored a message from the tablet of {@judge}: {e}")
     return
   }
 

@@ -5,36 +5,66 @@ import io
 import net
 import tasks
 
-// A tablet can cause any number of complaints, so they're only counted once this many lines are
-// waiting. The size of the round limits all the other lines.
-const max_lines_for_complaint = 1000
+// A tablet can send any number of unreadable messages, so only this many from each are logged. The
+// size of the round limits all the other lines.
+const max_logged_complaints = 10
 
-// The lines that haven't been written yet, and how many complaints were left out among them.
-pub type Backlog { lines: Deque<Text> = Deque(), skipped: Int = 0 }
-  // A flush can't end before the count has been written.
-  claim if @lines.is_empty() { @skipped == 0 }
+pub type Backlog {
+  lines: Deque<Text> = Deque(),         // those that haven't been written yet
+  complaints: Map<Text, Size> = Map(),  // how many there have been about each judge's tablet
+}
 
 pub fn Backlog.new() -> Backlog { Backlog {} }
 
-fn Backlog.add(edit self, text: Str) { @lines.push_back(text) }
+fn Backlog.complaints_about(self, judge: Str) -> Size { @complaints.get(judge) else 0 }
 
-fn Backlog.add_complaint(edit self, text: Str) {
-  if @lines.size < max_lines_for_complaint { @add(text) } else { @skipped += 1 }
+// Says that no waiting line was dropped or changed, and that just `count` lines were added.
+spec fn Backlog.extends(self, previous: Backlog, count: Int) -> Bool {
+  @lines.size == previous.lines.size + count
+    and every at, text in previous.lines { @lines[at] == text }
+}
+
+fn Backlog.add(edit self, text: Str) {
+  claim @extends(old self, 1) and @lines.last() == text
+  claim identical(@complaints, old @complaints)
+
+  @lines.push_back(text)
+}
+
+fn Backlog.add_complaint(edit self, judge: Str, text: Str) {
+  // Each one is counted against its own tablet, and only a tablet's first 11 add a line.
+  claim every other: Text {
+    @complaints_about(other)
+      == (old self).complaints_about(other) + if other == judge { 1 } else { 0 }
+  }
+
+  claim @extends(old self, if @complaints_about(judge) <= 11 { 1 } else { 0 })
+  claim if @complaints_about(judge) <= 10 { @lines.last() == text }
+
+  count = @complaints_about(judge) + 1
+  @complaints[judge] = count
+  if count <= max_logged_complaints {
+    @lines.push_back(text)
+  } else if count == max_logged_complaints + 1 {
+    notice: LogLine = "further unreadable messages from the tablet of {judge} will only be counted"
+    @lines.push_back(Str(notice))
+  }
 }
 
 fn Backlog.oldest(self) -> Text? { copy try @lines.first() }
 
-fn Backlog.remove_oldest(edit self) {
-  @lines.pop_front()
-  if @lines.is_empty() and @skipped != 0 {
-    @lines.push_back("ignored {@skipped} more from the tablets while the log was held up")
-    @skipped = 0
-  }
-}
+fn Backlog.remove_oldest(edit self) { @lines.pop_front() }
 
 fn Backlog.is_empty(self) -> Bool { @lines.is_empty() }
 
-pub shared port Logbook = Backlog { add, add_complaint, oldest, remove_oldest, is_empty }
+pub shared port Logbook = Backlog {
+  add,
+  add_complaint,
+  complaints_about,
+  oldest,
+  remove_oldest,
+  is_empty,
+}
 
 const added = tasks.Notify.new()
 const written = tasks.Notify.new()
@@ -47,10 +77,17 @@ pub fn verbatim(text: Str) {
   added.wake_all()
 }
 
-// Logs that a tablet's message was ignored, or only counts it if the log is far behind.
-pub fn complaint(message: LogLine) {
-  Logbook.add_complaint(Str(message))
+// Logs that a message from the judge's tablet was ignored, or only counts it if there have been
+// many.
+pub fn complaint(judge: Str, message: LogLine) {
+  Logbook.add_complaint(judge, Str(message))
   added.wake_all()
+}
+
+// Logs how many complaints about the judge's tablet were only counted, if any were.
+pub fn sum_up_complaints(judge: Str) {
+  unlogged = Logbook.complaints_about(judge) - max_logged_complaints
+  if unlogged > 0 { line("ignored {unlogged} more from the tablet of {judge}") }
 }
 
 // Writes the lines to standard error, until the task is canceled. If a write fails, there's nowhere

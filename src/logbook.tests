@@ -8,15 +8,19 @@ fn Backlog.take_all(edit self) -> List<Text> {
   lines
 }
 
-test "a log that's far behind counts complaints, and keeps every other line in order" {
+test "a log that's far behind keeps every line in order, and catching up resets no count" {
   var backlog = Backlog.new()
-  for _ in 0..1005 { backlog.add_complaint("nonsense") }
-  backlog.add("ann scored")
-  backlog.add("bo scored")
+  scores = List.filled_by(2000, n => "ann scored {n}")
+  for score in scores { backlog.add(score) }
+  for _ in 0..1005 { backlog.add_complaint("Bo Ek", "nonsense") }
+  backlog.add("cy scored")
   expect backlog.take_all()
-    == List.filled_by(1000, _ => copy "nonsense")
-      + ["ann scored", "bo scored", "ignored 5 more from the tablets while the log was held up"]
+    == scores
+      + List.filled_by(10, _ => copy "nonsense")
+      + [`further unreadable messages from the tablet of "Bo Ek" will only be counted`, "cy scored"]
 
-  backlog.add_complaint("more nonsense")
+  backlog.add_complaint("Bo Ek", "nonsense")
+  backlog.add_complaint("cy", "more nonsense")
+  expect backlog.complaints_about("Bo Ek") == 1006
   expect backlog.take_all() == ["more nonsense"]
 }

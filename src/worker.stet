@@ -21,6 +21,7 @@ pub fn run(round_plan: Plan) -> Outcome {
   claim never uses Stdout except [io.write_stdout]
 
   outcome = judge_projects(round_plan)
+  for tablet in round_plan.tablets { logbook.sum_up_complaints(tablet.judge) }
   logbook.line("{outcome.closed} closed, {outcome.incomplete} incomplete")
 
   // If the output has failed, the log holds reports.

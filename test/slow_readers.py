@@ -97,13 +97,13 @@ def test_unread_log_holds_up_no_score_or_cutoff():
 
         log = fair.read_log()
         assert fair.worker.wait() == 1
-        assert [line for line in log if not line.startswith("ignored")] == [
+        assert all(line.startswith("ignored a message from the tablet of ann: ") for line in log[:10])
+        assert log[10:] == [
+            "further unreadable messages from the tablet of ann will only be counted",
             *(f'"volcano": {judge} scored 7' for judge in JUDGES),
+            f"ignored {NONSENSE - 10} more from the tablet of ann",
             "1 closed, 1 incomplete",
-        ]
-        shown = sum(line.startswith("ignored a message") for line in log)
-        counted = sum(int(line.split()[1]) for line in log if line.endswith("log was held up"))
-        assert counted > 0 and shown + counted == NONSENSE, (shown, counted)
+        ], log
 
 
 def test_unread_log_keeps_every_score():
