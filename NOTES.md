@@ -1,12 +1,7 @@
 # Notes
 
 ## Open questions about the spec
-- **Does an overdue reserve get a reserve too?** Here, yes, unless the project already holds three scores. A new judge would rank below those three, so their score could never count.
-- **What if a project holds three scores at shutdown, but an earlier judge could still reply?** Here it's unfinished, so it's reported as incomplete with all of its scores.
-- **What if one of a project's first three judges has a conflict with it?** The spec only bars reserves. Here the round is refused before anything is sent, so that the organizer can mend it.
-- **May a judge change a score?** Here, no. Messages can overtake each other, so the first score to arrive stands.
-- **Should the round start if the worker can't open a socket for every judge?** Here, yes. Each judge needs one, so those past the system's hard limit on open files are logged and tried again, but hear nothing. The round could be refused instead.
-- **Should a socket that fails be replaced?** Here, no. That's logged, the judge isn't heard again, and reserves take over. A new socket would have a new port, so every unscored assignment would have to be sent again.
+None.
 
 ## Rules that must always hold
 1. A project closes with exactly three scores, from the earliest-assigned judges who answered by its cutoff, whatever order their replies came in.
@@ -16,13 +11,22 @@
 5. Each overdue judge gets one reserve, at the next rank, if one is eligible and could still count.
 6. An assignment is sent again until it's acknowledged, scored or its project is finished.
 7. Every project is reported once. One that's short at its cutoff, or unfinished at shutdown, is reported as incomplete with every score that it got.
-8. A slow reader of the reports or of the log doesn't hold up the judging. The exception is a stalled terminal that the worker can't open for itself, such as another user's. Sending and reserves then wait for it, though replies still count from when they arrived.
+8. A slow reader of the reports or of the log doesn't hold up the judging. The exception, which the owner accepts, is a stalled terminal that the worker can't open for itself, such as another user's. Sending and reserves then wait for it, though replies still count from when they arrived.
 9. A report is one whole line, even if the log goes to the same place.
 10. No round starts in which two listed judges have the same tablet, as README.md defines that. Tablets that differ are never a reason to refuse one.
 11. However much a tablet sends that can't be read, it adds at most 12 lines to the log. Every such message that the worker reads is either logged or counted.
 12. No score or reserve is ever left out of the log to make room.
 
 ## Other rules
+The owner has decided these six:
+- An overdue reserve gets a reserve too, unless the project already holds three scores. A new judge would rank below those three, so their score could never count.
+- A project that holds three scores at shutdown, while an earlier judge could still reply, is reported as incomplete with all of its scores.
+- If one of a project's first three judges has a conflict with it, the round is refused before anything is sent.
+- A judge can't change a score. The first to arrive stands.
+- The round starts even if some sockets can't be opened yet, as when there are more judges than the system's hard limit on open files. Those are logged and tried again, and their judges hear nothing meanwhile.
+- A socket that fails isn't replaced. That's logged, the judge isn't heard again, and reserves take over.
+
+The rest:
 - A score is any whole number that fits in 64 bits, since the spec gives no scale.
 - A reply counts from when it reaches the worker's machine, even if the worker is held up and reads it later. One at the very moment of a deadline is in time. The system holds a few hundred unread messages from each tablet, and any more are lost, as on the network.
 - A judge's time runs from when they're assigned, even if their tablet is off. Acknowledging doesn't extend it.
