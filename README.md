@@ -83,7 +83,7 @@ The proofs are about calls that return. They don't show that the worker never pa
 
 ## What's only tested
 
-- Parsing the round file and its addresses, which other files are refused, and what a refusal says. Those rules are checked at each start.
+- Parsing the round file and its addresses, which files are refused, and what a refusal says. Those rules are checked at each start.
 - Encoding, sending and resending messages, and knowing which tablet a reply is from.
 - Working out when a reply arrived, and that the wait for unread replies gets them all.
 - Waking the timekeeper on time, and waking a link or the printer when there's work for it.

@@ -106,6 +106,12 @@ fn Link.receive_replies(self) {
       and RoundClock.arrival_of(_, received) returned now
   }
 
+  // Every message that's read is handled. Apart from complaints, the log gets only a line for each
+  // new score, and one if the socket fails.
+  claim Link.handle_reply.calls.size == Datagrams.receive.calls.count(call => call.result is :ok(_))
+  claim Logbook.add.calls.size
+    <= Desk.record_score.calls.count(call => call.result is :recorded) + 1
+
   // Yielding lets deadlines and other tablets have a turn, however fast this one sends.
   while tasks.yield_now() {
     var datagram = List<u8>()
