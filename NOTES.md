@@ -1,7 +1,7 @@
 # Notes
 
 ## Open questions about the spec
-None.
+- If saving fails, should an incomplete report list a score that arrived but wasn't saved? It doesn't, since the ticket has each score on disk before any report that depends on it. So for rule 7, a project hasn't got that score. It's in the log, and its tablet, which has no receipt, can send it to the next run.
 
 ## Rules that must always hold
 1. A project closes with exactly three scores, from the earliest-assigned judges who answered by its cutoff, whatever order their replies came in.
@@ -16,6 +16,15 @@ None.
 10. No round starts in which two listed judges have the same tablet, as README.md defines that. Tablets that differ are never a reason to refuse one.
 11. However much a tablet sends that can't be read, it adds at most 12 lines to the log. Every such message that the worker reads is either logged or counted.
 12. No score or reserve is ever left out of the log to make room.
+
+With `--record FILE`:
+
+13. The round's start, each reserve, each recorded score and each project's finish is on disk, safe from a power cut, before any assignment, receipt or report that depends on it goes out. A slow disk may delay those, but a score still counts from its arrival.
+14. However and whenever the worker stops, the next run has every score whose receipt said `recorded` or `already_scored`, and every judge who was sent an assignment, at the same rank.
+15. Once a project is reported as closed, or as incomplete at its cutoff, every later run on that record gives the same report. A project that's only stopped, by a signal or a failure to save, stays open in the record.
+16. A score that wasn't saved gets no receipt and closes no project.
+17. A restart moves no cutoff, gives no judge a second reserve, and makes nobody overdue until twice `resend_every_seconds` after it. The round's clock never resumes earlier than anything saved.
+18. A FILE that holds a different round, isn't a record, is damaged, is in use or can't be read, created or written is refused and left as it was, and nothing is sent or reported. A last write that was cut short isn't damage.
 
 ## Other rules
 The owner has decided these six:
@@ -37,6 +46,18 @@ The rest:
 - A tablet isn't told when a project finishes without its score. It learns that from the `too_late` receipt, if the worker is still running.
 - Names are compared exactly, and a round file with an unknown judge or field is refused, so that a typo can't hide a conflict. A name has 1 to 5,000 bytes, so that each message fits in a datagram.
 - The refusal of a shared tablet names the first listed judge whose tablet an earlier judge has, after that earlier judge. Neither name is quoted there, though the log quotes a judge's name that isn't one plain word.
-- Nothing is saved, and a new run starts the round afresh. After a kill, the scores of unfinished projects are only in the log.
+- Without `--record`, nothing is saved, and a new run starts the round afresh. After a kill, the scores of unfinished projects are then only in the log.
 - While nobody reads the log, its lines wait in memory, where a kill loses them. A kill also loses the totals of unreadable messages.
 - The worker doesn't exit until its reports and its log have been written. After a signal it waits only 5 seconds for the log, unless that holds reports.
+
+With `--record FILE`:
+- A score or a reserve is logged when it happens, which is before it's saved. So the log may have one that the next run doesn't.
+- A reserve's time runs from when they're added, even if a slow disk delays their assignment.
+- A `too_late` receipt waits until the project's finish is saved. So a score that comes while the worker is stopping gets no receipt, and the tablet can send it to the next run.
+- After a signal, the worker waits for the disk before it reports. A second Ctrl-C ends it at once.
+- If a project's finish at its cutoff can't be saved, it's reported as incomplete, even with three scores.
+- Exit code 4 wins over 3, and over a signal.
+- If the date was changed during the round, the saved dates disagree about how long the worker was down. The shortest time that isn't negative counts, since a cutoff can't be undone.
+- A last write that's all there but has been changed is damage too, unless it has the zero bytes that a power cut leaves. A record that has lost its end looks just like an earlier one, so it's carried on from there.
+- If the very first write was cut short, a new round starts.
+- A worker waits a quarter of a second for FILE to be free, in case one that was killed is still ending.
