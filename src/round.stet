@@ -1,9 +1,15 @@
 // The whole round: every project, and the work that each judge has been given. It uses no ports.
+import time
 import ./project {
   Handover, Project, Report, Reserves, Verdict, handled_judges, is_eligible, scores_held,
 }
 
 spec data Assignment { project: Text, judge: Text }
+
+// Something that happened to a project, and that a later run has to know. A project that closes
+// early does so by its last score, so that needs no change of its own.
+pub data Change { at: time.Seconds, project: Text, event: Event }
+pub type Event = scored(judge: Text, points: Int) | overdue(judge: Text, reserve: Text?) | cut_off
 
 pub type Round {
   projects: Map<Text, Project>,
@@ -328,6 +334,33 @@ fn Round.apply_cutoff(edit self, name: Str, now: Duration) {
   if entry.status is not :open { return }
   entry.apply_cutoff(now)
   if entry.status is not :open { @reports.push_back(entry.report()) }
+}
+
+// Returns a change for each project that `advance` or `shut_down` would now finish at its cutoff.
+pub fn Round.passed_cutoffs(self, now: Duration) -> List<Change> {
+  @projects.filter_map((name, entry) => {
+    if entry.status is :open and now > entry.cutoff {
+      Change { at: now, project: name, event: :cut_off }
+    } else {
+      none
+    }
+  })
+}
+
+// Makes a change again, by the rules that first made it. Returns false if they don't lead to it.
+pub fn Round.replay(edit self, change: Change) -> Bool {
+  name = change.project
+  if @projects.get(name)?.status != :open { return false }
+
+  match change.event {
+    :scored(judge, points) => @record_score(name, judge, points, change.at) is :recorded
+    :overdue(overdue, reserve) => @hand_over(name, change.at)
+      == Handover { project: name, overdue, reserve }
+    :cut_off => {
+      @apply_cutoff(name, change.at)
+      @projects[name].status is not :open
+    }
+  }
 }
 
 // Returns the time after which `advance` has work to do, or none if every project is finished.

@@ -66,6 +66,38 @@ test "each project has its own cutoff, and is reported once" {
   expect round.take_report() is none and round.next_deadline() is none
 }
 
+fn change(at: Duration, name: Str, event: Event) -> Change { Change { at, project: name, event } }
+
+test "replaying a round's changes brings back its scores, ranks and finishes" {
+  var round = Round.new([fair("a", ["ann", "bo", "cy"])], ["ray", "sue"])
+  expect round.replay(change(1m, "a", :scored("bo", 80)))
+  expect round.replay(change(11m, "a", :overdue("ann", "ray")))
+  expect round.replay(change(11m, "a", :overdue("cy", "sue")))
+  expect round.replay(change(12m, "a", :scored("sue", 50)))
+  expect round.next_deadline() == 21m and round.passed_cutoffs(30m) == []
+
+  expect round.passed_cutoffs(31m) == [change(31m, "a", :cut_off)]
+  expect round.replay(change(31m, "a", :cut_off))
+  expect round.passed_cutoffs(32m) == []
+  expect round.take_report()?.scores
+    == [Score { rank: 2, judge: "bo", points: 80 }, Score { rank: 5, judge: "sue", points: 50 }]
+}
+
+test "a change that the rules don't lead to isn't replayed" {
+  var round = Round.new([fair("a", ["ann", "bo", "cy"])], ["ray", "sue"])
+  expect not round.replay(
+    each(
+      change(1m, "nothing", :cut_off),
+      change(1m, "a", :scored("ray", 80)),
+      change(31m, "a", :scored("bo", 80)),
+      change(10m, "a", :overdue("ann", "ray")),
+      change(11m, "a", :overdue("ann", "sue")),
+      change(11m, "a", :overdue("ann", none)),
+      change(30m, "a", :cut_off),
+    )
+  )
+}
+
 // A slow model of the round, written from the words of SPEC.md and README.md. Its time is in whole
 // minutes, and it looks at every project in every minute.
 
