@@ -276,6 +276,17 @@ pub fn Project.hand_over(edit self, reserves: Reserves, now: Duration) -> Handov
   Handover { project: @name, overdue: @seats[at].judge, reserve }
 }
 
+// Makes sure that nobody is overdue before `time` has passed.
+pub fn Project.allow_until(edit self, time: Duration) {
+  claim @status == old @status and @seats.size == old @seats.size
+  claim if @status is :open {
+    every at, seat in old @seats { @seats[at] == Seat { ..seat, due: max(seat.due, time) } }
+  }
+
+  if @status is not :open { return }
+  for edit seat in @seats { seat.due = max(seat.due, time) }
+}
+
 pub fn Project.apply_cutoff(edit self, now: Duration) {
   claim @seats == old @seats
   claim @status

@@ -363,6 +363,16 @@ pub fn Round.replay(edit self, change: Change) -> Bool {
   }
 }
 
+// Readies a replayed round for a new run. The reports so far go in the order of the projects, and
+// nobody is overdue before `heard_by` has passed.
+pub fn Round.resume(edit self, heard_by: Duration) {
+  var positions = Map<Text, Size>()
+  for name, _ in @projects { positions[name] = positions.size }
+  @reports = Deque.of(@reports.into_list().sorted_by(report => positions[report.project]))
+
+  for name in @projects.keys() { @projects[name].allow_until(heard_by) }
+}
+
 // Returns the time after which `advance` has work to do, or none if every project is finished.
 pub fn Round.next_deadline(self) -> Duration? {
   claim (result is none) == every _, entry in @projects { entry.status is not :open }

@@ -98,6 +98,23 @@ test "a change that the rules don't lead to isn't replayed" {
   )
 }
 
+test "a resumed round reports in the order of its projects" {
+  names: List<Text> = ["z", "open", "a", "m"]
+  var round = Round.new(names.map(name => fair(name, ["ann", "bo", "cy"])), [])
+  for name in ["m", "z", "a"] { expect round.replay(change(31m, name, :cut_off)) }
+  round.resume(32m)
+  for name in ["z", "a", "m"] { expect round.take_report()?.project == name }
+  expect round.take_report() is none
+}
+
+test "a resumed round gives judges time to be heard, but keeps later deadlines and the cutoff" {
+  var round = Round.new([fair("a", ["ann", "bo", "cy"])], ["ray"])
+  (heard_by, deadline) = each((5m, 10m), (15m, 15m), (45m, 30m))
+  round.resume(heard_by)
+  expect round.next_deadline() == deadline
+  expect round.advance(deadline) == []
+}
+
 // A slow model of the round, written from the words of SPEC.md and README.md. Its time is in whole
 // minutes, and it looks at every project in every minute.
 
