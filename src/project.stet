@@ -112,6 +112,10 @@ pub spec fn Project.has_judge(self, judge: Str) -> Bool {
 
 fn Project.find_seat(self, judge: Str) -> Size? { @seats.find_where(seat => seat.judge == judge) }
 
+pub fn Project.has_score(self, judge: Str) -> Bool {
+  @find_seat(judge) is some(at) and @seats[at].is_scored()
+}
+
 // A reply at the very moment of the cutoff is still in time.
 fn Project.is_accepting(self, now: Duration) -> Bool { @status is :open and now <= @cutoff }
 

@@ -124,6 +124,14 @@ pub fn Round.needs_sending(self, name: Str, judge: Str, now: Duration) -> Bool {
   @projects.get(name) is some(entry) and entry.needs_sending(judge, now)
 }
 
+pub fn Round.has_score(self, name: Str, judge: Str) -> Bool {
+  @projects.get(name) is some(entry) and entry.has_score(judge)
+}
+
+pub fn Round.is_open(self, name: Str) -> Bool { @projects.get(name)?.status == :open }
+
+pub fn Round.open_projects(self) -> List<Text> { @projects.keys().filter(name => @is_open(name)) }
+
 // The timekeeper sleeps through replies, so none may bring the next deadline forward.
 spec fn is_no_sooner(deadline: Duration?, previous: Duration?) -> Bool {
   if deadline is some(time) {
@@ -350,7 +358,7 @@ pub fn Round.passed_cutoffs(self, now: Duration) -> List<Change> {
 // Makes a change again, by the rules that first made it. Returns false if they don't lead to it.
 pub fn Round.replay(edit self, change: Change) -> Bool {
   name = change.project
-  if @projects.get(name)?.status != :open { return false }
+  if not @is_open(name) { return false }
 
   match change.event {
     :scored(judge, points) => @record_score(name, judge, points, change.at) is :recorded
@@ -358,7 +366,7 @@ pub fn Round.replay(edit self, change: Change) -> Bool {
       == Handover { project: name, overdue, reserve }
     :cut_off => {
       @apply_cutoff(name, change.at)
-      @projects[name].status is not :open
+      not @is_open(name)
     }
   }
 }

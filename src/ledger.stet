@@ -1,0 +1,142 @@
+// The round, and how much of it is on disk. It uses no ports.
+//
+// With a record there are two copies of the round. Replies and deadlines take effect in the live
+// one at once, so a slow disk changes no outcome. The saved one replays each change once that's on
+// disk, just as a later run would. Assignments, receipts and reports go by the saved one.
+import ./project { Handover, Report, Verdict }
+import ./round { Change, Round }
+
+pub data Receipt { project: Text, judge: Text, verdict: Verdict }
+
+// A tablet may repeat a score any number of times while the disk is slow, so these are counted.
+data HeldReceipt { receipt: Receipt, copies: Int }
+
+pub type Ledger {
+  live: Round,
+  saved: Round?,
+  unsaved: List<Change> = [],
+  held: Map<Text, List<HeldReceipt>> = Map(),  // for each judge, the oldest first
+  has_shut_down: Bool = false,
+  // The projects that were reported only because the worker stopped. The record has them as open.
+  left_open: Set<Text> = Set(),
+}
+
+// If there's a record, it has to hold the round as it's given.
+pub fn Ledger.new(take live: Round, has_record: Bool) -> Ledger {
+  saved: Round? = if has_record { live } else { none }
+  Ledger { live, saved }
+}
+
+pub fn Ledger.has_record(self) -> Bool { @saved is not none }
+
+pub fn Ledger.take_assignment(edit self, judge: Str) -> Text? {
+  if edit @saved is some(saved) {
+    saved.take_assignment(judge)
+  } else {
+    @live.take_assignment(judge)
+  }
+}
+
+pub fn Ledger.take_report(edit self) -> Report? {
+  if edit @saved is some(saved) { saved.take_report() } else { @live.take_report() }
+}
+
+pub fn Ledger.needs_sending(self, name: Str, judge: Str, now: Duration) -> Bool {
+  @live.needs_sending(name, judge, now)
+}
+
+pub fn Ledger.next_deadline(self) -> Duration? { @live.next_deadline() }
+
+// This isn't saved, so a later run sends the assignment again.
+pub fn Ledger.acknowledge(edit self, name: Str, judge: Str) { @live.acknowledge(name, judge) }
+
+pub fn Ledger.record_score(
+  edit self,
+  name: Str,
+  judge: Str,
+  points: Int,
+  now: Duration,
+) -> Verdict {
+  verdict = @live.record_score(name, judge, points, now)
+  if verdict is :recorded and @has_record() {
+    @unsaved.push(Change { at: now, project: name, event: :scored(judge, points) })
+  }
+
+  verdict
+}
+
+pub fn Ledger.advance(edit self, now: Duration) -> List<Handover> {
+  if not @has_record() { return @live.advance(now) }
+
+  @unsaved.append(@live.passed_cutoffs(now))
+  handovers = @live.advance(now)
+  for handover in handovers {
+    event: round.Event = :overdue(handover.overdue, handover.reserve)
+    @unsaved.push(Change { at: now, project: handover.project, event })
+  }
+
+  handovers
+}
+
+// With a record, the unfinished projects are reported only after `stop_saving`.
+pub fn Ledger.shut_down(edit self, now: Duration) {
+  if @has_record() { @unsaved.append(@live.passed_cutoffs(now)) }
+  @live.shut_down(now)
+  @has_shut_down = true
+}
+
+// Returns the changes to save next. They're empty once there can be no more, and none until either.
+pub fn Ledger.take_unsaved(edit self) -> List<Change>? {
+  if @unsaved.is_empty() and not @has_shut_down { none } else { replace(edit @unsaved, []) }
+}
+
+// Call this once the changes from `take_unsaved` are on disk.
+pub fn Ledger.mark_saved(edit self, changes: [Change]) {
+  edit saved = @saved else panic("changes are only kept for a record")
+  for change in changes {
+    if not saved.replay(change) { panic("the same rules lead to the same changes") }
+  }
+}
+
+// Every cutoff is later than this, so a shutdown at this time closes no project.
+const start_of_round = 0s
+
+// Ends the round with what has been saved, which after a failure is less than what happened.
+pub fn Ledger.stop_saving(edit self) {
+  @live.shut_down(start_of_round)
+  edit saved = @saved else return
+  @left_open.extend(saved.open_projects())
+  saved.shut_down(start_of_round)
+}
+
+// Says whether any later run on the record would bear the receipt out.
+fn Ledger.is_borne_out(self, receipt: Receipt) -> Bool {
+  saved = @saved else return true
+  match receipt.verdict {
+    :recorded | :already_scored => saved.has_score(receipt.project, receipt.judge)
+    :too_late => not saved.is_open(receipt.project) and not @left_open.has(receipt.project)
+    :not_assigned => true
+  }
+}
+
+pub fn Ledger.hold_receipt(edit self, take receipt: Receipt) {
+  edit waiting = @held.get_or_insert(receipt.judge, [])
+  if edit waiting.first_where(held => held.receipt == receipt) is some(held) {
+    held.copies += 1
+  } else {
+    waiting.push(HeldReceipt { receipt, copies: 1 })
+  }
+}
+
+// Returns the oldest of the judge's receipts that can go out now.
+pub fn Ledger.take_receipt(edit self, judge: Str) -> Receipt? {
+  at = try (try @held.get(judge)).find_where(held => @is_borne_out(held.receipt))
+  edit waiting = @held[judge]
+  receipt = copy waiting[at].receipt
+  waiting[at].copies -= 1
+  if waiting[at].copies == 0 { _ = waiting.remove(at) }
+  if waiting.is_empty() { _ = @held.swap_remove(judge) }
+  receipt
+}
+
+pub fn Ledger.judges_awaiting_receipts(self) -> List<Text> { @held.keys() }

@@ -1,0 +1,88 @@
+import ./project { Project, Score }
+
+// Ann, bo and cy are overdue after 10 minutes, and the cutoff is after 30.
+fn volcano() -> Ledger {
+  entry = Project.new("volcano", ["ann", "bo", "cy"], [], 30m, 10m)
+  Ledger.new(Round.new([entry], ["ray"]), has_record: true)
+}
+
+fn Ledger.save(edit self) {
+  if @take_unsaved() is some(changes) { @mark_saved(changes) }
+}
+
+fn Ledger.send_score(edit self, judge: Str, now: Duration) {
+  verdict = @record_score("volcano", judge, 5, now)
+  @hold_receipt(Receipt { project: "volcano", judge, verdict })
+}
+
+fn Ledger.verdicts(edit self, judge: Str) -> List<Verdict> {
+  var verdicts = List<Verdict>()
+  while @take_receipt(judge) is some(receipt) { verdicts.push(receipt.verdict) }
+  verdicts
+}
+
+test "each copy of a score gets its receipt, but only once that score is saved" {
+  var ledger = volcano()
+  for _ in 0..3 { ledger.send_score("ann", 1m) }
+  changes = ledger.take_unsaved() else panic("there's a score")
+  ledger.send_score("bo", 2m)
+  ledger.send_score("ray", 2m)
+  expect ledger.verdicts("ann") == [] and ledger.verdicts("ray") == [:not_assigned]
+
+  ledger.mark_saved(changes)
+  expect ledger.verdicts("ann") == [:recorded, :already_scored, :already_scored]
+  expect ledger.verdicts("bo") == [] and ledger.judges_awaiting_receipts() == ["bo"]
+}
+
+test "a reserve is told of a project only once they're saved" {
+  var ledger = volcano()
+  expect ledger.advance(11m).size == 3
+  expect ledger.take_assignment("ann") == "volcano" and ledger.take_assignment("ray") is none
+  ledger.save()
+  expect ledger.take_assignment("ray") == "volcano"
+}
+
+test "a score that's saved after the cutoff counts from its arrival" {
+  var ledger = volcano()
+  for judge in ["ann", "bo", "cy"] { ledger.send_score(judge, 30m) }
+  _ = ledger.advance(40m)
+  expect ledger.take_report() is none
+  ledger.save()
+  expect ledger.take_report()?.status == :closed
+}
+
+test "a score is too late only once its project's finish is saved" {
+  var ledger = volcano()
+  ledger.send_score("ann", 31m)
+  if each(true, false) { _ = ledger.advance(31m) } else { ledger.shut_down(31m) }
+  expect ledger.verdicts("ann") == [] and ledger.take_report() is none
+  ledger.save()
+  ledger.stop_saving()
+  expect ledger.verdicts("ann") == [:too_late] and ledger.take_report()?.status == :incomplete
+}
+
+test "a shutdown before the cutoff isn't saved, and turns no score away for good" {
+  var ledger = volcano()
+  expect ledger.take_unsaved() is none
+  ledger.shut_down(1m)
+  expect ledger.take_unsaved() == []
+  ledger.stop_saving()
+  ledger.send_score("ann", 2m)
+  expect ledger.verdicts("ann") == [] and ledger.take_report()?.status == :incomplete
+}
+
+test "a score that wasn't saved gets no receipt and closes no project" {
+  var ledger = volcano()
+  for judge in ["ann", "bo"] { ledger.send_score(judge, 1m) }
+  ledger.save()
+  ledger.send_score("cy", 2m)
+  ledger.stop_saving()
+  ledger.send_score("cy", 3m)
+
+  expect ledger.verdicts("ann") == [:recorded] and ledger.verdicts("cy") == []
+  scores: List<Score> = [
+    Score { rank: 1, judge: "ann", points: 5 },
+    Score { rank: 2, judge: "bo", points: 5 },
+  ]
+  expect ledger.take_report() == Report { project: "volcano", status: :incomplete, scores }
+}
