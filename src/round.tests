@@ -1,3 +1,4 @@
+import ./ledger { Ledger }
 import ./project { Score }
 
 fn fair(name: Str, judges: [Text; 3], cutoff: Duration = 30m) -> Project {
@@ -115,8 +116,8 @@ test "a resumed round gives judges time to be heard, but keeps later deadlines a
   expect round.advance(deadline) == []
 }
 
-// A slow model of the round, written from the words of SPEC.md and README.md. Its time is in whole
-// minutes, and it looks at every project in every minute.
+// A slow model of the round, written from the words of SPEC.md, README.md and the tickets. Its time
+// is in whole minutes, and it looks at every project in every minute.
 
 data ModelProject {
   name: Text,
@@ -124,10 +125,11 @@ data ModelProject {
   conflicts: List<Text>,
   judges: List<(Text, Int)>,  // each with the minute in which they were assigned
   points: Map<Text, Int> = Map(),
+  overdue: Set<Text> = Set(),
   report: Report? = none,
 }
 
-data Model { projects: List<ModelProject>, reserves: List<Text> }
+data Model { projects: List<ModelProject>, reserves: List<Text>, restarted: Int? = none }
 
 fn ModelProject.has_judge(self, judge: Str) -> Bool { @judges.any(((name, _)) => name == judge) }
 
@@ -164,15 +166,18 @@ fn Model.unscored(self, judge: Str) -> Int {
   @projects.count(entry => entry.has_judge(judge) and not entry.points.has(judge))
 }
 
-// A judge has two minutes, and so is overdue in the third.
+// A judge has two minutes, and so is overdue in the third. After a restart, nobody becomes overdue
+// for a minute.
 fn Model.begin_minute(edit self, minute: Int) {
   for at in 0..@projects.size {
     if @projects[at].report is not none { continue }
     if minute > @projects[at].cutoff { @projects[at].finish(can_close: true) }
     if minute >= @projects[at].cutoff or @projects[at].points.size >= 3 { continue }
+    if @restarted is some(restart) and minute <= restart + 1 { continue }
 
     for (judge, assigned) in copy @projects[at].judges {
-      if minute != assigned + 3 or @projects[at].points.has(judge) { continue }
+      if minute < assigned + 3 or @projects[at].points.has(judge) { continue }
+      if not @projects[at].overdue.add(judge) { continue }
       eligible = @reserves.filter(reserve => {
         not @projects[at].conflicts.has(reserve) and not @projects[at].has_judge(reserve)
       })
@@ -191,11 +196,8 @@ data Entry { cutoff: Minutes, conflict: Judge? }
 // When each judge replies about one project, if they do, in the order of `Judge.all`.
 type Replies = [Minutes?; 7]
 
-test "a round agrees with a slow model" (
-  entries: [(Entry, Replies); 3],
-  repeats: List<(Minutes, Index, Judge)>,
-  shutdown: Minutes?,
-) {
+// Returns the same round as a model and as projects, and the replies that it will get.
+fn set_up(entries: [(Entry, Replies); 3]) -> (Model, List<Project>, List<(Minutes, Index, Judge)>) {
   panels: List<[Text; 3]> = [["ann", "bo", "cy"], ["cy", "ray", "ann"], ["sue", "ann", "bo"]]
   var model = Model { projects: [], reserves: ["ray", "sue", "tom", "uma"] }
   var projects = List<Project>(), replies = List<(Minutes, Index, Judge)>()
@@ -213,6 +215,16 @@ test "a round agrees with a slow model" (
     }
   }
 
+  (model, projects, replies)
+}
+
+test "a round agrees with a slow model" (
+  entries: [(Entry, Replies); 3],
+  repeats: List<(Minutes, Index, Judge)>,
+  shutdown: Minutes?,
+) {
+  (fresh_model, projects, replies) = set_up(entries)
+  var model = fresh_model
   var round = Round.new(projects, model.reserves), reports = List<Report>()
   for minute in 1..=(shutdown else 13) {
     _ = round.advance(1m * minute)
@@ -238,6 +250,70 @@ test "a round agrees with a slow model" (
   expect reports.size == 3
   for judge in Judge.all {
     expect round.take_all_assignments(judge.name).sorted()
+      == model.projects.filter(entry => entry.has_judge(judge.name)).map(entry => entry.name)
+  }
+}
+
+// What becomes of the worker at the end of a minute. If it stops, the next one to run restarts it.
+type Fate = runs | saves_later | stays_down | is_killed | is_killed_once_saved | gets_a_signal
+
+test "a round that's stopped and carried on agrees with a slow model" (
+  entries: [(Entry, Replies); 3],
+  repeats: List<(Minutes, Index, Judge)>,
+  fates: [Fate?; 12],
+) {
+  (fresh_model, projects, replies) = set_up(entries)
+  fresh = Round.new(projects, fresh_model.reserves)
+  var model = fresh_model, saved_model = fresh_model
+  var run = Ledger.new(fresh, has_record: true), is_up = true
+  var on_disk = List<Change>(), reports = List<Report>()
+  for minute in 1..=13 {
+    fate = if minute <= 12 { fates[minute - 1] else :runs } else { :runs }
+    if not is_up {
+      if fate is :stays_down { continue }
+      var resumed = fresh
+      for saved in on_disk { expect resumed.replay(saved) }
+      for cutoff in resumed.passed_cutoffs(1m * minute) {
+        expect resumed.replay(cutoff)
+        on_disk.push(cutoff)
+      }
+
+      resumed.resume(1m * (minute + 1))
+      (run, is_up, reports) = (Ledger.new(resumed, has_record: true), true, [])
+      model = Model { ..saved_model, restarted: minute }
+      model.begin_minute(minute)
+      saved_model = model
+      while run.take_report() is some(report) { reports.push(report) }
+      expect reports == model.projects.filter_map(entry => entry.report)
+    }
+
+    _ = run.advance(1m * minute)
+    model.begin_minute(minute)
+    for points, (when, at, judge) in replies + repeats {
+      if when != minute { continue }
+      verdict = run.record_score("{at}", judge.name, points, 1m * minute)
+      expect verdict == model.projects[at].reply(judge.name, points)
+    }
+
+    if fate is :gets_a_signal { run.shut_down(1m * minute) }
+    if fate is not :saves_later | :is_killed {
+      changes = run.take_unsaved() else []
+      on_disk.extend(changes)
+      run.mark_saved(changes)
+      saved_model = model
+    }
+
+    while run.take_report() is some(report) { reports.push(report) }
+    expect reports.sorted_by(report => report.project[..])
+      == saved_model.projects.filter_map(entry => entry.report)
+    is_up = fate is :runs | :saves_later
+  }
+
+  expect reports.size == 3
+  for judge in Judge.all {
+    var names = List<Text>()
+    while run.take_assignment(judge.name) is some(name) { names.push(name) }
+    expect names.sorted()
       == model.projects.filter(entry => entry.has_judge(judge.name)).map(entry => entry.name)
   }
 }
