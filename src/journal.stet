@@ -1,0 +1,108 @@
+// The format of a record. It uses no ports.
+//
+// After the heading, each write is one line: the size of some JSON, a checksum, and that JSON. The
+// first is a Start, and the others are Entries. Each checksum covers the JSON of the earlier lines
+// too, so a line can't be removed or moved unnoticed.
+import crc
+import json { Json }
+import time
+import ./round { Change }
+
+pub const heading = "collect record 1: "
+
+// The first write is always shorter than this, since a fingerprint has a fixed size.
+const max_start_bytes = 256
+
+pub data Start { fingerprint: Text, date: Moment }
+pub Start is Json { is_saved = true }
+
+// `date` and `time` are what the machine's date and the round's clock read as it was written.
+pub data Entry { date: Moment, time: time.Seconds, changes: List<Change> }
+pub Entry is Json { is_saved = true }
+
+// `size` is where the last whole write ends, and `checksum` is that write's.
+pub data Journal {
+  start: Start? = none,
+  entries: List<Entry> = [],
+  size: Size = 0,
+  checksum: u32 = 0,
+}
+
+pub type Flaw = not_a_record | damaged(line: Size)
+
+// Returns the line that comes after one with this checksum, and moves the checksum on.
+fn frame(body: [u8], edit checksum: u32) -> List<u8> {
+  checksum = crc.crc32(checksum, body)
+  concat(["{body.size} {checksum.hex(8)} ", body, "\n"])
+}
+
+// What a line has besides its JSON and the digits of its size.
+const frame_bytes = 11
+
+pub fn Start.encode(self, edit checksum: u32) -> List<u8> {
+  concat([heading, frame(json.encode(self), edit checksum)])
+}
+
+pub fn Entry.encode(self, edit checksum: u32) -> List<u8> {
+  frame(json.encode(self), edit checksum)
+}
+
+// Says whether a file that begins so may be a record. A power cut may leave zeros for any bytes.
+pub fn has_heading(contents: [u8]) -> Bool {
+  for at, byte in contents.first_items(heading.size) {
+    if byte != heading[at] and byte != 0 { return false }
+  }
+
+  true
+}
+
+// Reads the whole writes, and leaves out a last one that was cut short.
+pub fn read(contents: [u8]) -> Journal {
+  if not has_heading(contents) { fail Flaw.not_a_record }
+
+  var journal = Journal {}, rest = contents[min(heading.size, contents.size)..]
+  while contents.starts_with(heading) and rest.find('\n') is some(end) {
+    body = rest[..end].slice(rest.find_or_end(' ') + frame_bytes - 1, end) else break
+    var checksum = journal.checksum
+    if frame(body, edit checksum) != rest[..=end] { break }
+
+    if journal.start is none {
+      journal.start = json.decode_saved<Start>(body) catch _ { fail journal.damage() }
+    } else {
+      journal.entries.push(json.decode_saved<Entry>(body) catch _ { fail journal.damage() })
+    }
+
+    rest = rest[end + 1..]
+    (journal.size, journal.checksum) = (contents.size - rest.size, checksum)
+  }
+
+  if journal.start is none and contents.size > max_start_bytes { fail journal.damage() }
+  if not is_cut_short(rest, has_gap: contents[journal.size..].has(0)) { fail journal.damage() }
+  journal
+}
+
+fn Journal.damage(self) -> Flaw {
+  :damaged(if @start is none { 1 } else { @entries.size + 2 })
+}
+
+// Says whether these bytes may be what a crash left of a single line. Its size and its line break
+// both say where it ends, so no one changed byte can make two lines pass for one.
+fn is_cut_short(rest: [u8], has_gap: Bool) -> Bool {
+  if rest.find('\n') is some(end) and (end + 1 < rest.size or not has_gap) { return false }
+
+  (digits, some(_)) = rest.cut(' ') else return true
+  body_size = digits.parse_digits(10) else return true
+  found = rest.size - digits.size - frame_bytes
+  found < body_size or (found == body_size and has_gap)
+}
+
+// Returns the time on the round's clock, if the machine's date is `today`.
+//
+// Each write gives an answer, and they differ if the date was changed between writes. A cutoff
+// can't be undone, so the earliest counts, apart from any that's before something saved.
+pub fn Journal.time_at(self, today: Moment) -> Duration {
+  start = @start else return 0s
+  latest = @entries.map(entry => entry.time).max() else 0s
+  answers = @entries.map(entry => entry.time + (today - entry.date)) + [today - start.date]
+  answers.filter(answer => answer >= latest).min() else latest
+}
