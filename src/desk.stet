@@ -2,9 +2,9 @@
 // deadlines take effect one at a time.
 import sockets
 import tasks
-import ./round { Round }
+import ./ledger { Ledger }
 
-pub shared port Desk = Round {
+pub shared port Desk = Ledger {
   take_assignment,
   needs_sending,
   acknowledge,
@@ -13,15 +13,26 @@ pub shared port Desk = Round {
   next_deadline,
   shut_down,
   take_report,
+  has_record,
+  take_unsaved,
+  mark_saved,
+  stop_saving,
+  hold_receipt,
+  take_receipt,
+  judges_awaiting_receipts,
 }
 
-// This is woken after any call that may have finished a project.
-pub const reported = tasks.Notify.new()
+// This is woken after any call that may have left a change to save or a report to print.
+pub const changed = tasks.Notify.new()
 
 const assigned = tasks.Notify.new()
+const receipted = tasks.Notify.new()
 
 // This is woken when the judge has a new assignment.
 pub fn assigned_to(judge: Str) -> tasks.Notify { assigned.derive_from_text(judge) }
+
+// This is woken when a receipt that's held for the judge may be able to go out.
+pub fn receipts_for(judge: Str) -> tasks.Notify { receipted.derive_from_text(judge) }
 
 // When the replies that the links have lately read arrived, which shows whether they're behind.
 pub type Arrivals { earliest: Duration? = none }
@@ -36,9 +47,14 @@ fn Arrivals.take_earliest(edit self) -> Duration? { @earliest.take() }
 pub shared port Inbox = Arrivals { note, take_earliest }
 
 // Times come from the steady clock, so setting the machine's date moves no deadline.
-pub data RoundClock { start: MonotonicTime }
+pub type RoundClock { started: MonotonicTime, time_then: Duration }
 
-pub fn RoundClock.now(self) -> Duration { Clock.monotonic() - @start }
+// Starts a clock that reads `time` now.
+pub fn RoundClock.new(time: Duration) -> RoundClock {
+  RoundClock { started: Clock.monotonic(), time_then: time }
+}
+
+pub fn RoundClock.now(self) -> Duration { @time_then + (Clock.monotonic() - @started) }
 
 // The system stamps a datagram with the date, so only its age is used. That would be negative if
 // the date had been set back since.

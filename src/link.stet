@@ -6,9 +6,9 @@ import net
 import sockets { Datagrams }
 import tasks
 import ./desk { Desk, Inbox, RoundClock }
+import ./ledger { Receipt }
 import ./logbook { Logbook }
 import ./plan { Tablet }
-import ./project { Verdict }
 
 const max_datagram_bytes = 65_536
 
@@ -17,7 +17,6 @@ const pause_between_sends = 1ms
 
 type ToTablet = assignment(Assignment) | receipt(Receipt)
 data Assignment { project: Text, judge: Text }
-data Receipt { project: Text, judge: Text, verdict: Verdict }
 ToTablet is Json { tag = :member("type") }
 
 type FromTablet = ack(Ack) | score(Score)
@@ -38,7 +37,7 @@ pub fn serve(tablet: Tablet, clock: RoundClock, resend_every: Duration) {
   // A system that can't stamp a reply with its arrival leaves it to count from when it's read.
   _ = Datagrams.set_option(socket, :timestamps, :on)
   link = Link { judge: tablet.judge, socket, clock, resend_every }
-  tasks.all(() => link.send_assignments(), () => link.receive_replies())
+  tasks.all(() => link.send_assignments(), () => link.receive_replies(), () => link.send_receipts())
 }
 
 // A tablet's name may not resolve until it joins the network, so this tries until it's canceled.
@@ -180,10 +179,28 @@ fn Link.handle_score(self, score: Score, arrived: Duration) {
 
   verdict = Desk.record_score(score.project, @judge, score.points, arrived)
   if verdict is :recorded {
-    desk.reported.wake_all()
+    desk.changed.wake_all()
     logbook.line("{score.project}: {@judge} scored {score.points}")
   }
 
-  // The round's last score ends this task, and its judge should still get a receipt.
-  as_cleanup(() => @send(:receipt(Receipt { project: score.project, judge: @judge, verdict })))
+  // Waiting for the disk here would leave this tablet's later replies unread.
+  receipt = Receipt { project: score.project, judge: @judge, verdict }
+  if Desk.has_record() {
+    Desk.hold_receipt(receipt)
+    desk.receipts_for(@judge).wake_all()
+  } else {
+    @send_receipt(receipt)
+  }
 }
+
+// Sends each held receipt once the record bears it out.
+fn Link.send_receipts(self) {
+  while Desk.has_record() {
+    while Desk.take_receipt(@judge) is some(receipt) { @send_receipt(receipt) }
+    if tasks.is_canceled() { return }
+    _ = desk.receipts_for(@judge).wait()
+  }
+}
+
+// The round's last score ends the link's tasks, and its judge should still get a receipt.
+fn Link.send_receipt(self, receipt: Receipt) { as_cleanup(() => @send(:receipt(receipt))) }

@@ -3,6 +3,7 @@ import io
 import json
 import tasks
 import ./desk { Arrivals, Desk, Inbox, RoundClock }
+import ./ledger { Ledger }
 import ./link
 import ./logbook
 import ./plan { Plan }
@@ -35,8 +36,9 @@ fn judge_projects(round_plan: Plan) -> Outcome {
   claim before Desk.advance(now) { RoundClock.now returned now and catch_up(now) returned true }
   claim before Desk.shut_down(now) { RoundClock.now returned now and catch_up(now) returned _ }
 
-  clock = RoundClock { start: Clock.monotonic() }
-  with Desk = Round.new(round_plan.projects, round_plan.reserves), Inbox = Arrivals.new() {
+  clock = RoundClock.new(0s)
+  with Desk = Ledger.new(Round.new(round_plan.projects, round_plan.reserves), false),
+      Inbox = Arrivals.new() {
     tasks.cancel_when(
       () => tasks.uncanceled(forever, () => serve_until_reported(round_plan, clock)),
       () => {
@@ -64,14 +66,14 @@ fn keep_time(clock: RoundClock) {
     now = clock.now()
     if not catch_up(now) { return }
     for handover in Desk.advance(now) { announce(handover) }
-    desk.reported.wake_all()
+    desk.changed.wake_all()
   }
 }
 
 fn shut_down(now: Duration) {
   _ = catch_up(now)
   Desk.shut_down(now)
-  desk.reported.wake_all()
+  desk.changed.wake_all()
 }
 
 // Waits until the links have read every reply that had arrived by `time`, or returns false if the
@@ -107,7 +109,7 @@ fn print_reports(project_count: Size) -> Outcome {
   var outcome = Outcome {}
   while outcome.closed + outcome.incomplete < project_count {
     :ok(report) =
-      desk.reported.wait_for_item(() => Desk.take_report()) else panic("printing is never canceled")
+      desk.changed.wait_for_item(() => Desk.take_report()) else panic("printing is never canceled")
     if report.status is :closed { outcome.closed += 1 } else { outcome.incomplete += 1 }
 
     // The judges can't be asked again, so the round goes on even if its output fails.
