@@ -1,7 +1,8 @@
 stet 55 sha384:26ddffcae810c9e652173bd82c143449b901fbec22662ef3d37be99e9c436ea6b13803723d2f2c6d0cbd96cded67af8a
 
-// All that this program may access: the round file, and the tablets that it names. It also asks
-// whether its two streams go to the same place.
+// All that this program may access: the round file, the tablets that it names, and the record. It
+// also asks whether its two streams go to the same place.
 limits src/main.stet
   may read $1, /dev/stdout, /dev/stderr
+  may edit $--record
   may connect to config

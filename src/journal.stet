@@ -96,6 +96,10 @@ fn is_cut_short(rest: [u8], has_gap: Bool) -> Bool {
   found < body_size or (found == body_size and has_gap)
 }
 
+pub fn Journal.score_count(self) -> Int {
+  @entries.sum(entry => entry.changes.count(change => change.event is :scored(_, _)))
+}
+
 // Returns the time on the round's clock, if the machine's date is `today`.
 //
 // Each write gives an answer, and they differ if the date was changed between writes. A cutoff

@@ -1,4 +1,4 @@
-// collect ROUND_FILE
+// collect ROUND_FILE [--record FILE]
 //
 // Runs a science fair's judging round.
 import cli
@@ -7,16 +7,27 @@ import settings
 import sockets
 import tasks
 import ./logbook { Backlog, Logbook }
-import ./plan
-import ./worker
+import ./plan { Plan }
+import ./record { Run }
+import ./worker { Outcome }
 
 // Collects judges' scores from their tablets, and prints a line of JSON for each project.
-data Options { round_file: cli.File }
+data Options {
+  round_file: cli.File,
+  record: cli.File?,  // save the round in FILE, or carry on the one that's there
+}
 
-Options is cli.Cli { round_file as "ROUND_FILE" }
+Options is cli.Cli { round_file as "ROUND_FILE", record as "--record FILE" }
 
 pub fn main() -> u8 {
-  _ = cli.read<Options>("collect") catch e { return cli.report(e) }
+  options = cli.read<Options>("collect") catch e { return cli.report(e) }
+  record_path = options.record?.path()
+  if record_path is some(path) {
+    record.check_apart(path, options.round_file.path()) catch e {
+      return io.report(2, "collect: {e}")
+    }
+  }
+
   round_plan = settings.load(() => plan.read(cli.given<Options>().round_file.path())) catch e {
     return io.report(2, "collect: {e}")
   }
@@ -25,12 +36,30 @@ pub fn main() -> u8 {
   // The log's task is outside `until_signal`, so that it goes on writing after a signal.
   (outcome, received) = with Logbook = Backlog.new() {
     tasks.cancel_when(
-      () => sockets.until_signal([:int, :term, :hup], forever, () => worker.run(round_plan)),
+      () => sockets.until_signal(
+        [:int, :term, :hup],
+        forever,
+        () => run_round(round_plan, record_path),
+      ),
       () => logbook.write_lines(),
-    )
+    ) catch e {
+      return io.report(2, "collect: {e}")
+    }
   }
 
+  if outcome.has_saving_failed { return 4 }
   if outcome.has_output_failed { return 3 }
   if received is some(signal) { Signals.exit_with_signal(signal) }
   if outcome.incomplete == 0 { 0 } else { 1 }
+}
+
+fn run_round(round_plan: Plan, record_path: Path?) -> Outcome {
+  // A signal that comes while the record is being opened still gets every project reported.
+  var this_run = if record_path is some(path) {
+    tasks.uncanceled(forever, () => record.open(path, round_plan))
+  } else {
+    Run.without_record(round_plan)
+  }
+
+  worker.run(round_plan, edit this_run)
 }

@@ -1,6 +1,8 @@
 // The organizer's round file, which is checked as a whole before anything is sent.
+import codec
 import json { Json }
 import settings
+import sha256
 import system
 import time
 import ./project { Project, Seat }
@@ -37,6 +39,7 @@ spec fn are_all_different(tablets: [Tablet]) -> Bool {
 }
 
 pub type Plan {
+  pub readonly answer_within: Duration,
   pub readonly resend_every: Duration,
   pub readonly tablets: List<Tablet>,
   pub readonly reserves: List<Text>,
@@ -46,6 +49,30 @@ pub type Plan {
 
   // A judge is known only by their tablet, so no two may have the same one.
   claim are_all_different(@tablets)
+
+// What makes a round the same from one run to the next. That's all of its file but the layout, the
+// tablets' addresses and `resend_every_seconds`. Records depend on how this is encoded.
+data Terms is Json {
+  answer_within: time.Seconds,
+  judges: List<Text>,
+  reserves: List<Text>,
+  projects: List<ProjectTerms>,
+}
+
+data ProjectTerms { name: Text, judges: List<Text>, conflicts: List<Text>, cutoff: time.Seconds }
+
+pub fn Plan.fingerprint(self) -> Text {
+  projects = @projects.map(entry => ProjectTerms {
+    name: entry.name,
+    judges: entry.seats.map(seat => seat.judge),
+    conflicts: entry.conflicts,
+    cutoff: entry.cutoff,
+  })
+
+  judges = @tablets.map(tablet => tablet.judge)
+  terms = Terms { answer_within: @answer_within, judges, reserves: @reserves, projects }
+  codec.hex(sha256.sha256(json.encode(terms)))
+}
 
 pub type Mistake =
   | repeated_judge(Text)
@@ -92,6 +119,7 @@ spec fn ProjectEntry.describes(self, made: Project, answer_within: Duration) -> 
 fn to_plan(file: RoundFile) -> Plan {
   claim if succeeds {
     result.reserves == file.reserves
+      and result.answer_within == file.answer_within_seconds
       and result.projects.size == file.projects.size
       and every at, entry in file.projects {
         entry.describes(result.projects[at], file.answer_within_seconds)
@@ -127,7 +155,13 @@ fn to_plan(file: RoundFile) -> Plan {
     projects.push(entry.to_project(judges, file.answer_within_seconds))
   }
 
-  Plan { resend_every: file.resend_every_seconds, tablets, reserves: file.reserves, projects }
+  Plan {
+    answer_within: file.answer_within_seconds,
+    resend_every: file.resend_every_seconds,
+    tablets,
+    reserves: file.reserves,
+    projects,
+  }
 }
 
 fn Tablet.key(self) -> (Text, Int) { (@address.host.lower_ascii(), @address.port.number()) }

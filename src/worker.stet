@@ -1,4 +1,5 @@
-// Runs a round: a link to each tablet, a timekeeper and a printer of reports, all at once.
+// Runs a round: a link to each tablet, a timekeeper, a keeper of the record and a printer of
+// reports, all at once.
 import io
 import json
 import tasks
@@ -8,44 +9,63 @@ import ./link
 import ./logbook
 import ./plan { Plan }
 import ./project { Handover }
-import ./round { Round }
+import ./record { Record, Run }
+import ./round { Change }
 
-pub data Outcome { closed: Int = 0, incomplete: Int = 0, has_output_failed: Bool = false }
+pub data Outcome {
+  closed: Int = 0,
+  incomplete: Int = 0,
+  has_output_failed: Bool = false,
+  has_saving_failed: Bool = false,
+}
 
 // How long an unread log may keep the worker from stopping at a signal.
 const log_grace = 5s
 
 // Returns once every project has been reported and the log has been written.
-pub fn run(round_plan: Plan) -> Outcome {
+pub fn run(round_plan: Plan, edit this_run: Run) -> Outcome {
   // These would stop the whole round for as long as nobody read their stream.
   claim never uses Log
   claim never uses Stdout except [io.write_stdout]
 
-  outcome = judge_projects(round_plan)
+  outcome = judge_projects(round_plan, edit this_run)
   for tablet in round_plan.tablets { logbook.sum_up_complaints(tablet.judge) }
   logbook.line("{outcome.closed} closed, {outcome.incomplete} incomplete")
 
-  // If the output has failed, the log holds reports.
-  logbook.flush(if outcome.has_output_failed { forever } else { log_grace })
+  if outcome.has_output_failed {
+    logbook.flush(forever)  // The log holds reports.
+  } else if outcome.has_saving_failed {
+    tasks.limit_waits(0s, () => logbook.flush(log_grace))  // This is as after a signal.
+  } else {
+    logbook.flush(log_grace)
+  }
+
   outcome
 }
 
 // A cancel reaches only the timekeeper, which then shuts the round down.
-fn judge_projects(round_plan: Plan) -> Outcome {
+fn judge_projects(round_plan: Plan, edit this_run: Run) -> Outcome {
   // The round acts on a time from the clock, and only after waiting for the replies up to then.
   claim before Desk.advance(now) { RoundClock.now returned now and catch_up(now) returned true }
   claim before Desk.shut_down(now) { RoundClock.now returned now and catch_up(now) returned _ }
 
-  clock = RoundClock.new(0s)
-  with Desk = Ledger.new(Round.new(round_plan.projects, round_plan.reserves), false),
-      Inbox = Arrivals.new() {
-    tasks.cancel_when(
-      () => tasks.uncanceled(forever, () => serve_until_reported(round_plan, clock)),
+  clock = this_run.clock
+  with Desk = Ledger.new(this_run.round, this_run.record is not none), Inbox = Arrivals.new() {
+    (has_saved, outcome) = tasks.all(
       () => {
-        keep_time(clock)
-        tasks.uncanceled(forever, () => shut_down(clock.now()))
+        edit file = this_run.record else return true
+        tasks.uncanceled(forever, () => keep_record(edit file, clock))
       },
+      () => tasks.cancel_when(
+        () => tasks.uncanceled(forever, () => serve_until_reported(round_plan, clock)),
+        () => {
+          keep_time(clock)
+          tasks.uncanceled(forever, () => shut_down(clock.now()))
+        },
+      ),
     )
+
+    Outcome { ..outcome, has_saving_failed: not has_saved }
   }
 }
 
@@ -103,6 +123,36 @@ fn announce(handover: Handover) {
   } else {
     logbook.line("{handover.project}: {handover.overdue} is overdue, and no reserve is eligible")
   }
+}
+
+// Saves changes until the round has shut down, or returns false as soon as that fails. Those that
+// come during one write all go in the next.
+fn keep_record(edit file: Record, clock: RoundClock) -> Bool {
+  var has_saved = true
+  while desk.changed.wait_for_item(() => Desk.take_unsaved()) is :ok(changes) and changes.size > 0 {
+    file.save(changes, clock) catch e {
+      logbook.line("can't save the round, so it stops here: {e}")
+      has_saved = false
+      break
+    }
+
+    Desk.mark_saved(changes)
+    release(changes)
+  }
+
+  Desk.stop_saving()
+  desk.changed.wake_all()
+  has_saved
+}
+
+// Wakes the tasks whose assignments, receipts and reports were waiting for these to be saved.
+fn release(changes: [Change]) {
+  for change in changes {
+    if change.event is :overdue(_, some(reserve)) { desk.assigned_to(reserve).wake_all() }
+  }
+
+  for judge in Desk.judges_awaiting_receipts() { desk.receipts_for(judge).wake_all() }
+  desk.changed.wake_all()
 }
 
 fn print_reports(project_count: Size) -> Outcome {

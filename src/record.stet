@@ -1,0 +1,156 @@
+// The file that `--record` names. A worker keeps it locked for as long as it runs.
+import io
+import system
+import ./desk { RoundClock }
+import ./journal { Entry, Journal, Start }
+import ./logbook
+import ./plan { Plan }
+import ./round { Change, Round }
+
+// A worker that was just killed may take a moment to let go of the lock.
+const lock_wait = 250ms
+
+pub unique type Record { file: io.Appender, checksum: u32 }
+
+// What a run begins with. If there's a record, it holds this round.
+pub unique data Run { round: Round, clock: RoundClock, record: Record? }
+
+pub fn Run.without_record(round_plan: Plan) -> Run {
+  clock = RoundClock.new(0s)
+  Run { round: Round.new(round_plan.projects, round_plan.reserves), clock, record: none }
+}
+
+pub data Refusal { file: Text, reason: Reason }
+
+pub type Reason =
+  | has_round_file
+  | different_round
+  | flawed(journal.Flaw)
+  | in_use
+  | unusable(system.FsError)
+
+Refusal is Shown {
+  fn text(self) -> LogLine {
+    why: Text = match @reason {
+      :has_round_file => "is the round file or its folder, and not a record"
+      :different_round => "is the record of a different round"
+      :flawed(:not_a_record) => "isn't the record of a round"
+      :flawed(:damaged(line)) => "is damaged at line {line}"
+      :in_use => "is in use by another worker"
+      :unusable(cause) => "can't be used as the record: {cause}"
+    }
+
+    system.unquoted_line("{@file} {why}")
+  }
+}
+
+// Call this before reading the round file. The runtime won't read hosts from a file that the
+// program may edit, and its message would blame the round file. If there's no telling, that still
+// holds.
+pub fn check_apart(path: Path, round_file: Path) {
+  if (io.is_within(round_file, path) catch _ { false }) {
+    fail Refusal { file: path.display(), reason: :has_round_file }
+  }
+}
+
+// Starts a round in the file if it's missing or empty, and otherwise carries on the one it holds.
+pub fn open(path: Path, round_plan: Plan) -> Run {
+  start_or_carry_on(path, round_plan) catch e {
+    reason: Reason = match e {
+      Reason(reason) => reason
+      journal.Flaw(flaw) => :flawed(flaw)
+      io.Error(error) => if error.reason is :busy { :in_use } else { :unusable(error.reason) }
+    }
+
+    fail Refusal { file: path.display(), reason }
+  }
+}
+
+fn start_or_carry_on(path: Path, round_plan: Plan) -> Run {
+  existed = io.exists(path)
+  var file = io.open_appender(path, wait: lock_wait)
+  contents = read_contents(file.file)
+  found = journal.read(contents)
+  var resumed = replay(found, round_plan)
+
+  date = Clock.now()
+  time = found.time_at(date)
+  clock = RoundClock.new(time)
+  changes = resumed.passed_cutoffs(time)
+  for change in changes { _ = resumed.replay(change) }
+
+  // Every run writes, even with nothing to add. That shows that the file can be written, and syncs
+  // whatever a killed worker wrote last.
+  var checksum = found.checksum
+  first_write = if found.start is none {
+    Start { fingerprint: round_plan.fingerprint(), date }.encode(edit checksum)
+  } else {
+    Entry { date, time, changes }.encode(edit checksum)
+  }
+
+  write_at_end(edit file, found.size, first_write) catch e {
+    if not existed and contents.is_empty() {
+      io.remove(path) catch _ {}
+    } else {
+      put_back(edit file, found.size, contents[found.size..]) catch _ {}
+    }
+
+    fail e
+  }
+
+  if found.start is not none {
+    logbook.line("carrying on the round; scores saved: {found.score_count()}")
+    resumed.resume(clock.now() + round_plan.resend_every * 2)
+  }
+
+  Run { round: resumed, clock, record: Record { file, checksum } }
+}
+
+// It looks at the heading first, since some other file may be too large to read.
+fn read_contents(file: io.File) -> List<u8> {
+  if file.read_exact(0, journal.heading.size) is some(first) and not journal.has_heading(first) {
+    fail journal.Flaw.not_a_record
+  }
+
+  file.read_all()
+}
+
+fn replay(found: Journal, round_plan: Plan) -> Round {
+  if found.start is some(start) and start.fingerprint != round_plan.fingerprint() {
+    fail Reason.different_round
+  }
+
+  var resumed = Round.new(round_plan.projects, round_plan.reserves)
+  for at, entry in found.entries {
+    for change in entry.changes {
+      if not resumed.replay(change) { fail journal.Flaw.damaged(at + 2) }
+    }
+  }
+
+  resumed
+}
+
+// Drops what's past `end`, which is a write that was cut short, and saves `bytes` there.
+fn write_at_end(edit file: io.Appender, end: Size, bytes: [u8]) {
+  if file.size > end {
+    file.cut_to(end)
+    file.sync()  // Otherwise a power cut could mix the dropped bytes with the new ones.
+  }
+
+  file.add(bytes)
+  file.sync()
+}
+
+// Undoes a `write_at_end` that failed, since a file that's refused is left as it was.
+fn put_back(edit file: io.Appender, end: Size, dropped: [u8]) {
+  if dropped.is_empty() { return }
+  file.cut_to(end)
+  file.add(dropped)
+}
+
+// Returns once the changes are safe from a power cut.
+pub fn Record.save(edit self, changes: [Change], clock: RoundClock) {
+  entry = Entry { date: Clock.now(), time: clock.now(), changes }
+  @file.add(entry.encode(edit @checksum))
+  @file.sync()
+}
