@@ -1,5 +1,4 @@
 // These tests run the real main on a simulated machine.
-import json
 import tasks
 import unix
 import server/scenarios {
@@ -7,24 +6,7 @@ import server/scenarios {
   write_file,
 }
 import ./desk { Desk }
-
-const round_file = `
-  {
-    "answer_within_seconds": 60,
-    "resend_every_seconds": 5,
-    "judges": [
-      {"name": "ann", "tablet": "127.0.0.1:7001"},
-      {"name": "bo", "tablet": "127.0.0.1:7002"},
-      {"name": "cy", "tablet": "127.0.0.1:7003"},
-      {"name": "zed", "tablet": "127.0.0.1:7004"},
-      {"name": "ray", "tablet": "127.0.0.1:7005"}
-    ],
-    "reserves": ["zed", "ray"],
-    "projects": [
-      {"name": "volcano", "judges": ["ann", "bo", "cy"], "conflicts": ["zed"], "cutoff_seconds": 180}
-    ]
-  }
-  `
+import ./scene { accept, assignment, next_message, report, round_file, score, start_round }
 
 fn with_round(scene: fn()) {
   scenarios.run(main, autostart: false, files: [("round.json", round_file)], scene)
@@ -63,42 +45,6 @@ test "a round file of the wrong shape is refused" with scenarios {
     expect refusal("volcano", "v".repeat(5001)).contains("5000")
     expect run_command("missing.json").exit_code == 2
   })
-}
-
-// Switches on the tablets, and starts the worker.
-fn start_round() -> HostProcess {
-  udp_listen_at("ann", 7001)
-  udp_listen_at("bo", 7002)
-  udp_listen_at("cy", 7003)
-  udp_listen_at("zed", 7004)
-  udp_listen_at("ray", 7005)
-  start_command("round.json")
-}
-
-// Returns the next message that the tablet gets, or "" if none comes in time.
-fn next_message(judge: Str, timeout: Duration = 1s) -> Text { write_bytes(judge, "", timeout).body }
-
-fn assignment(judge: Str, name: Str = "volcano") -> Text {
-  `{"type":"assignment","project":"` + name + `","judge":"` + judge + `"}`
-}
-
-fn accept(judge: Str) {
-  expect next_message(judge) == assignment(judge)
-  _ = write_bytes(judge, `{"type":"ack","project":"volcano"}`, 1ms)
-}
-
-// Sends a score, and returns the verdict on its receipt, or "" if none comes.
-fn score(judge: Str, points: Int, name: Str = "volcano") -> Text {
-  message = json.object().put("type", "score").put("project", name).put("points", points).finish()
-  receipt = write_bytes(judge, message, 1s)
-  if receipt.body == "" { "" } else { receipt.text_at("verdict") }
-}
-
-fn report(status: Str, scores: [(Int, Str, Int)]) -> Text {
-  items = scores.map(
-    ((rank, judge, points)) => "\{\"rank\":{rank},\"judge\":\"{judge}\",\"points\":{points}}"
-  )
-  "\{\"project\":\"volcano\",\"status\":\"{status}\",\"scores\":[{items.join(",")}]}\n"
 }
 
 test "a project closes as soon as its first three judges have scored" with scenarios {
