@@ -73,14 +73,16 @@ fn start_or_carry_on(path: Path, round_plan: Plan) -> Run {
   found = journal.read(contents)
   var resumed = replay(found, round_plan)
 
+  // A killed worker may not have synced its last write, and only the last may be at risk.
+  if not contents.is_empty() { file.sync() }
+
   date = Clock.now()
   time = found.time_at(date)
   clock = RoundClock.new(time)
   changes = resumed.passed_cutoffs(time)
   for change in changes { _ = resumed.replay(change) }
 
-  // Every run writes, even with nothing to add. That shows that the file can be written, and syncs
-  // whatever a killed worker wrote last.
+  // Every run writes, even with nothing to add, which shows that the file can be written.
   var checksum = found.checksum
   first_write = if found.start is none {
     Start { fingerprint: round_plan.fingerprint(), date }.encode(edit checksum)

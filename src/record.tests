@@ -1,7 +1,9 @@
 // These tests run the real main with a record, on a simulated machine.
+import tasks
 import unix
 import server/scenarios {
-  CommandResult, HostProcess, read_file_bytes, run_command, start_command, wait, write_file,
+  CommandResult, HostProcess, read_file_bytes, run_command, set_disk_fault, start_command, wait,
+  write_file,
 }
 import ./main
 import ./scene { accept, assignment, next_message, report, round_file, score, start_round }
@@ -249,5 +251,143 @@ test "if the date is set back, the clock resumes at the last save and then runs 
     wait(30s)
     third = start_command(recorded)
     expect third.wait_for_exit(99s) is none and third.wait_for_exit(1s) == 1
+  })
+}
+
+fn saved_bytes() -> List<u8> { read_file_bytes("round.rec") else panic("there's a record") }
+
+// Leaves a record whose last two writes are bo's score and cy's.
+fn save_two_scores() {
+  first = start_round(recorded)
+  for judge in ["ann", "bo", "cy"] { accept(judge) }
+  expect score("bo", 80) == "recorded" and score("cy", 70) == "recorded"
+  kill(first)
+}
+
+test "a record with one changed digit is refused" with scenarios {
+  with_volcano(() => {
+    save_two_scores()
+    write_file("round.rec", saved_bytes().replace(`"bo",80`, `"bo",81`))
+    expect_refused("round.json", "round.rec", "is damaged at line 2")
+  })
+}
+
+test "a last write that was cut short is dropped, and later runs can read what follows it"
+    with scenarios {
+  with_volcano(() => {
+    save_two_scores()
+    whole = saved_bytes()
+    write_file("round.rec", whole[..whole.size - each(1, 40)])
+    second = start_command(recorded)
+    accept("cy")
+    expect score("cy", 75) == "recorded"
+    expect second.stderr().starts_with("carrying on the round; scores saved: 1\n")
+    kill(second)
+    expect run_command(recorded).stdout == report("incomplete", [(2, "bo", 80), (3, "cy", 75)])
+  })
+}
+
+test "if the first write was cut short, a new round starts" with scenarios {
+  with_files(two_projects, () => {
+    write_file("round.rec", each("coll", `collect record 1: 119 6d0a083e {"finger`))
+    expect_unscored(recorded, ["magnets", "volcano"], "overdue")
+    expect_unscored(recorded, ["volcano", "magnets"], "carrying")
+  })
+}
+
+test "of workers that start at once on a record, one runs and the others are refused"
+    with scenarios {
+  with_volcano(() => {
+    outcomes = simulate(only: [], () => tasks.map_index(3, _ => run_command(recorded)))
+    refusal = CommandResult {
+      exit_code: 2,
+      stderr: "collect: round.rec is in use by another worker\n",
+    }
+
+    expect outcomes.count(outcome => outcome == refusal) == 2
+    expect run_command(recorded).stdout == report("incomplete", [])
+  })
+}
+
+test "a record that can't be written is refused, and left as it was" with scenarios {
+  with_volcano(() => {
+    match each("missing", "empty", "whole", "cut short") {
+      "missing" => {}
+      "empty" => write_file("round.rec", "")
+      "whole" => save_two_scores()
+      else => {
+        save_two_scores()
+        write_file("round.rec", saved_bytes() + "12".bytes)
+      }
+    }
+
+    why = if each(true, false) {
+      scenarios.main_host().edit_disk(disk => { disk.free_bytes = 0 })
+      "the disk is full"
+    } else {
+      set_disk_fault(:error)
+      "the system reported an error"
+    }
+
+    expect_refused("round.json", "round.rec", "can't be used as the record: {why}")
+  })
+}
+
+test "if a score can't be saved, it gets no receipt and closes nothing, and the worker exits with 4"
+    with scenarios {
+  with_volcano(() => {
+    save_two_scores()
+    second = start_command(recorded)
+    accept("ann")
+    set_disk_fault(each(:full, :error))
+    expect score("ann", 90) == "" and second.wait_for_exit(1s) == 4
+    expect second.stdout() == report("incomplete", [(2, "bo", 80), (3, "cy", 70)])
+
+    log = second.stderr().lines()
+    expect log[1] == `"volcano": ann scored 90` and log[3..] == ["0 closed, 1 incomplete"]
+    expect log[2].starts_with(`can't save the round, so it stops here: "round.rec": `)
+
+    set_disk_fault(:ok)
+    third = start_command(recorded)
+    accept("ann")
+    expect score("ann", 90) == "recorded" and third.wait_for_exit(1s) == 0
+  })
+}
+
+test "a reserve who can't be saved is sent nothing" with scenarios {
+  with_volcano(() => {
+    process = start_round(recorded)
+    accept("ann")
+    set_disk_fault(each(:full, :error))
+    if each(false, true) { process.close_output() }
+    expect process.wait_for_exit(61s) == 4 and next_message("zed") == ""
+  })
+}
+
+test "a project whose finish can't be saved isn't reported as closed" with scenarios {
+  with_volcano(() => {
+    save_two_scores()
+    second = start_command(recorded)
+    wait(60s)
+    accept("zed")
+    expect score("zed", 60) == "recorded"
+    set_disk_fault(:error)
+    scores: List<(Int, Str, Int)> = [(2, "bo", 80), (3, "cy", 70), (4, "zed", 60)]
+    expect second.wait_for_exit(3m) == 4 and second.stdout() == report("incomplete", scores)
+
+    set_disk_fault(:ok)
+    expect run_command(recorded).stdout == report("closed", scores)
+  })
+}
+
+// The built worker wrote this for `two_projects`. Later versions have to go on reading it.
+const first_version: [u8] = embed "../test/first_version.rec"
+
+test "a record that this format's first version wrote still opens" with scenarios {
+  with_files(two_projects, () => {
+    write_file("round.rec", first_version)
+    outcome = run_command(recorded)
+    expect outcome.stderr == "carrying on the round; scores saved: 1\n0 closed, 2 incomplete\n"
+    expect outcome.stdout.starts_with(report("incomplete", [(2, "bo", 80)]))
   })
 }
