@@ -1,4 +1,5 @@
 // These tests run the real main with a record, on a simulated machine.
+import json
 import tasks
 import unix
 import server/scenarios {
@@ -32,8 +33,8 @@ const moved = `
 
 const recorded = "round.json --record round.rec"
 
-fn with_files(round_text: Str, scene: fn()) {
-  scenarios.run(main.main, autostart: false, files: [("round.json", round_text)], scene)
+fn with_files(round_text: Str, story: fn()) {
+  scenarios.run(main.main, autostart: false, files: [("round.json", round_text)], story)
 }
 
 // Expects a run that reports these projects, with no scores, and has this word in its log.
@@ -113,7 +114,7 @@ test "a round file that's refused creates no record" with scenarios {
 
 // The scene's round, in which both reserves are eligible. A judge has 60 s, assignments are resent
 // every 5 s, and the cutoff is at 180 s.
-fn with_volcano(scene: fn()) { with_files(round_file.replace(`["zed"]`, "[]"), scene) }
+fn with_volcano(story: fn()) { with_files(round_file.replace(`["zed"]`, "[]"), story) }
 
 const judges: List<Text> = ["ann", "bo", "cy", "zed", "ray"]
 
@@ -389,5 +390,86 @@ test "a record that this format's first version wrote still opens" with scenario
     outcome = run_command(recorded)
     expect outcome.stderr == "carrying on the round; scores saved: 1\n0 closed, 2 incomplete\n"
     expect outcome.stdout.starts_with(report("incomplete", [(2, "bo", 80)]))
+  })
+}
+
+test "a slow disk delays receipts and the report, but scores count from their arrival"
+    with scenarios {
+  with_volcano(() => {
+    write_file("round.json", round_file.replace("180", "10"))
+    process = start_round(recorded)
+    for judge in ["ann", "bo", "cy"] { accept(judge) }
+    set_disk_fault(:slow(20s))
+    for judge in ["ann", "bo", "cy"] { expect score(judge, 5) == "" }
+    expect next_message("ann", 15s) == "" and process.stdout() == ""
+    if each(false, true) { process.signal(:term) }
+
+    for judge in ["ann", "bo", "cy"] { expect next_message(judge, 1m).contains("recorded") }
+    expect process.wait_for_exit(1s) is not none
+    expect process.stdout() == report("closed", [(1, "ann", 5), (2, "bo", 5), (3, "cy", 5)])
+  })
+}
+
+// What a tablet heard from a worker that may have stopped at any moment.
+type Heard = nothing | assignment | receipt
+
+// Acknowledges the assignment if one comes. Only bo, cy and zed score, cy after being overdue.
+fn play(judge: Str) -> Heard {
+  if next_message(judge, 70s) == "" { return :nothing }
+  _ = scenarios.write_bytes(judge, `{"type":"ack","project":"volcano"}`, 1ms)
+  if judge is "ann" | "ray" { return :assignment }
+  if judge == "cy" { wait(60s) }
+  reply = scenarios.write_bytes(judge, `{"type":"score","project":"volcano","points":5}`, 2s)
+  if reply.body.contains("recorded") { :receipt } else { :assignment }
+}
+
+test "however the worker stops, the next run bears out its receipts, assignments and reports"
+    with scenarios {
+  set_time_limit(120s)
+  with_volcano(() => {
+    scene.switch_on_tablets()
+    carries_on = each(false, true)
+    if carries_on {
+      earlier = start_command(recorded)
+      accept("ann")
+      kill(earlier)
+      write_file("round.rec", saved_bytes() + "12".bytes)
+    }
+
+    (first, heard) = simulate(() => {
+      process = start_command(recorded)
+      played = tasks.map(judges, judge => play(judge))
+      _ = process.wait_for_exit(4m)
+      (process, played)
+    })
+
+    // With the date set back, the next run can't work out for itself what it should have been told.
+    scenarios.power_loss()
+    scenarios.move_clock(-24h)
+    drop_unread_messages()
+    second = start_command(recorded)
+    wait(1s)
+    has_finished = second.exit_code() is not none
+    resent = judges.map(judge => next_message(judge, 1ms) == assignment(judge))
+    if not has_finished { second.signal(:term) }
+    exit_code = second.wait_for_exit(1s)
+
+    // These tablets don't repeat a score that's lost, so the project may be short at its cutoff.
+    is_closed = second.stdout().contains("closed")
+    expect exit_code == if is_closed { 0 } else if has_finished { 1 } else { 143 }
+
+    scores = json.parse(second.stdout()).at("scores").items().map(score => score.json())
+    for at, judge in judges {
+      has_score = scores.has("\{\"rank\":{at + 1},\"judge\":\"{judge}\",\"points\":5}")
+      match heard[at] {
+        :nothing => {}
+        :assignment => expect has_score or resent[at] or has_finished
+        :receipt => expect has_score
+      }
+    }
+
+    if first.stdout().contains("closed") or first.exit_code() == 1 {
+      expect has_finished and second.stdout() == first.stdout()
+    }
   })
 }

@@ -20,13 +20,16 @@ pub const round_file = `
   }
   `
 
-// Switches on the tablets, and starts the worker.
-pub fn start_round(command: Str = "round.json") -> HostProcess {
+pub fn switch_on_tablets() {
   udp_listen_at("ann", 7001)
   udp_listen_at("bo", 7002)
   udp_listen_at("cy", 7003)
   udp_listen_at("zed", 7004)
   udp_listen_at("ray", 7005)
+}
+
+pub fn start_round(command: Str = "round.json") -> HostProcess {
+  switch_on_tablets()
   start_command(command)
 }
 
