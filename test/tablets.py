@@ -58,7 +58,9 @@ def give_up(*_):
 
 
 @contextlib.contextmanager
-def running(projects, reserves=(), answer_within=600, stdout=subprocess.PIPE, stderr=subprocess.DEVNULL):
+def running(
+    projects, reserves=(), answer_within=600, stdout=subprocess.PIPE, stderr=subprocess.DEVNULL, options=()
+):
     """Starts a round, and gives its worker and each judge's tablet."""
     judges = {judge for entry in projects for judge in entry["judges"]} | set(reserves)
     tablets = {judge: Tablet() for judge in sorted(judges)}
@@ -76,7 +78,7 @@ def running(projects, reserves=(), answer_within=600, stdout=subprocess.PIPE, st
 
     signal.signal(signal.SIGALRM, give_up)
     signal.alarm(2 * PATIENCE)
-    worker = subprocess.Popen([os.environ["PROGRAM"], "round.json"], stdout=stdout, stderr=stderr)
+    worker = subprocess.Popen([os.environ["PROGRAM"], "round.json", *options], stdout=stdout, stderr=stderr)
     try:
         yield worker, tablets
     finally:
