@@ -105,6 +105,10 @@ pub fn Journal.score_count(self) -> Int {
 // Each write gives an answer, and they differ if the date was changed between writes. A cutoff
 // can't be undone, so the earliest counts, apart from any that's before something saved.
 pub fn Journal.time_at(self, today: Moment) -> Duration {
+  claim if @start is not none {
+    every entry in @entries { result >= entry.time }
+  }
+
   start = @start else return 0s
   latest = @entries.map(entry => entry.time).max() else 0s
   answers = @entries.map(entry => entry.time + (today - entry.date)) + [today - start.date]

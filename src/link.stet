@@ -32,6 +32,13 @@ pub fn serve(tablet: Tablet, clock: RoundClock, resend_every: Duration) {
   claim before Desk.record_score(_, judge, _, _) { judge == tablet.judge }
   claim before Desk.acknowledge(_, judge) { judge == tablet.judge }
 
+  // With a record, the only receipts that go out are those that the desk has released.
+  claim before Link.send(_, message) {
+    if message is :receipt(receipt) {
+      Desk.has_record returned false or Desk.take_receipt(_) returned some(receipt)
+    }
+  }
+
   socket = open_socket(tablet, resend_every) else return
 
   // A system that can't stamp a reply with its arrival leaves it to count from when it's read.
@@ -172,6 +179,13 @@ fn Link.handle_score(self, score: Score, arrived: Duration) {
   claim before Link.send(_, message) {
     message is :receipt(receipt)
       and receipt.project == score.project
+      and receipt.judge == @judge
+      and last Desk.record_score returned answer
+      and answer == receipt.verdict
+  }
+
+  claim before Desk.hold_receipt(receipt) {
+    receipt.project == score.project
       and receipt.judge == @judge
       and last Desk.record_score returned answer
       and answer == receipt.verdict

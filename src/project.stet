@@ -113,6 +113,8 @@ pub spec fn Project.has_judge(self, judge: Str) -> Bool {
 fn Project.find_seat(self, judge: Str) -> Size? { @seats.find_where(seat => seat.judge == judge) }
 
 pub fn Project.has_score(self, judge: Str) -> Bool {
+  claim result == any seat in @seats { seat.judge == judge and seat.progress is :scored(_) }
+
   @find_seat(judge) is some(at) and @seats[at].is_scored()
 }
 

@@ -67,6 +67,15 @@ pub fn open(path: Path, round_plan: Plan) -> Run {
 }
 
 fn start_or_carry_on(path: Path, round_plan: Plan) -> Run {
+  // Nothing in the file is changed until all of it has been accepted.
+  claim before io.Appender.add(_, _) { journal.read returned _ and replay returned _ }
+  claim before io.Appender.cut_to(_, _) { journal.read returned _ and replay returned _ }
+
+  // No run begins until all of its record is on disk.
+  claim if succeeds {
+    result.record is some(opened) and opened.file.synced_size == opened.file.size
+  }
+
   existed = io.exists(path)
   var file = io.open_appender(path, wait: lock_wait)
   contents = read_contents(file.file)
@@ -118,6 +127,8 @@ fn read_contents(file: io.File) -> List<u8> {
 }
 
 fn replay(found: Journal, round_plan: Plan) -> Round {
+  claim if succeeds and found.start is some(start) { Plan.fingerprint returned start.fingerprint }
+
   if found.start is some(start) and start.fingerprint != round_plan.fingerprint() {
     fail Reason.different_round
   }
@@ -152,6 +163,12 @@ fn put_back(edit file: io.Appender, end: Size, dropped: [u8]) {
 
 // Returns once the changes are safe from a power cut.
 pub fn Record.save(edit self, changes: [Change], clock: RoundClock) {
+  claim before Entry.encode(entry, _) { entry.changes == changes }
+  claim if succeeds {
+    any Entry.encode(_, _) returned line { @file.added == old @file.added + line }
+      and @file.synced_size == @file.size
+  }
+
   entry = Entry { date: Clock.now(), time: clock.now(), changes }
   @file.add(entry.encode(edit @checksum))
   @file.sync()

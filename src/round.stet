@@ -1,7 +1,7 @@
 // The whole round: every project, and the work that each judge has been given. It uses no ports.
 import time
 import ./project {
-  Handover, Project, Report, Reserves, Verdict, handled_judges, is_eligible, scores_held,
+  Handover, Project, Report, Reserves, Seat, Verdict, handled_judges, is_eligible, scores_held,
 }
 
 spec data Assignment { project: Text, judge: Text }
@@ -12,7 +12,7 @@ pub data Change { at: time.Seconds, project: Text, event: Event }
 pub type Event = scored(judge: Text, points: Int) | overdue(judge: Text, reserve: Text?) | cut_off
 
 pub type Round {
-  projects: Map<Text, Project>,
+  pub readonly projects: Map<Text, Project>,
   reserves: Reserves,
   // For each judge, the projects that their tablet's task hasn't taken yet.
   new_assignments: Map<Text, Deque<Text>> = Map(),
@@ -346,6 +346,15 @@ fn Round.apply_cutoff(edit self, name: Str, now: Duration) {
 
 // Returns a change for each project that `advance` or `shut_down` would now finish at its cutoff.
 pub fn Round.passed_cutoffs(self, now: Duration) -> List<Change> {
+  claim every change: Change {
+    result.has(change)
+      == (change.at == now
+        and change.event is :cut_off
+        and @projects.get(change.project) is some(entry)
+        and entry.status is :open
+        and now > entry.cutoff)
+  }
+
   @projects.filter_map((name, entry) => {
     if entry.status is :open and now > entry.cutoff {
       Change { at: now, project: name, event: :cut_off }
@@ -355,8 +364,38 @@ pub fn Round.passed_cutoffs(self, now: Duration) -> List<Change> {
   })
 }
 
+// Says that no judge has lost their rank or their score, that the cutoff hasn't moved, and that a
+// finished project hasn't changed at all.
+pub spec fn loses_nothing(entry: Project, previous: Project) -> Bool {
+  entry.cutoff == previous.cutoff
+    and (previous.status is :open or entry == previous)
+    and entry.seats.size >= previous.seats.size
+    and every at, seat in previous.seats {
+      entry.seats[at].judge == seat.judge
+        and if seat.progress is :scored(_) { entry.seats[at].progress == seat.progress }
+    }
+}
+
 // Makes a change again, by the rules that first made it. Returns false if they don't lead to it.
 pub fn Round.replay(edit self, change: Change) -> Bool {
+  claim are_same_except(change.project, @projects, old @projects)
+  claim every name, entry in old @projects { loses_nothing(@projects[name], entry) }
+
+  // If it's accepted, the round has just that score, that reserve at the next rank, or that finish.
+  claim if result {
+    (old @projects).get(change.project) is some(previous)
+      and @projects.get(change.project) is some(entry)
+      and match change.event {
+        :scored(judge, points) => any seat in entry.seats {
+          seat.judge == judge and seat.progress == :scored(points)
+        }
+        :overdue(overdue, reserve) => (any seat in entry.seats {
+          seat.judge == overdue and seat.is_handled
+        }) and entry.seats.get(previous.seats.size)?.judge == reserve
+        :cut_off => entry.status is not :open and entry.seats == previous.seats
+      }
+  }
+
   name = change.project
   if not @is_open(name) { return false }
 
@@ -371,14 +410,41 @@ pub fn Round.replay(edit self, change: Change) -> Bool {
   }
 }
 
+// Says that all that has changed is that an open project's judges have at least until `heard_by`.
+spec fn is_resumed(entry: Project, previous: Project, heard_by: Duration) -> Bool {
+  loses_nothing(entry, previous)
+    and entry.status == previous.status
+    and entry.seats.size == previous.seats.size
+    and if previous.status is :open {
+      every at, seat in previous.seats {
+        entry.seats[at] == Seat { ..seat, due: max(seat.due, heard_by) }
+      }
+    }
+}
+
 // Readies a replayed round for a new run. The reports so far go in the order of the projects, and
 // nobody is overdue before `heard_by` has passed.
 pub fn Round.resume(edit self, heard_by: Duration) {
+  claim every name, entry in old @projects { is_resumed(@projects[name], entry, heard_by) }
+  claim identical(@reserves, old @reserves)
+
   var positions = Map<Text, Size>()
   for name, _ in @projects { positions[name] = positions.size }
   @reports = Deque.of(@reports.into_list().sorted_by(report => positions[report.project]))
 
-  for name in @projects.keys() { @projects[name].allow_until(heard_by) }
+  names = @projects.keys()
+  for at, name in names {
+    invariant every key, entry in old @projects {
+      @projects.get(key) is some(current)
+        and if names[..at].has(key) {
+          is_resumed(current, entry, heard_by)
+        } else {
+          current == entry
+        }
+    }
+
+    @projects[name].allow_until(heard_by)
+  }
 }
 
 // Returns the time after which `advance` has work to do, or none if every project is finished.

@@ -49,6 +49,9 @@ fn judge_projects(round_plan: Plan, edit this_run: Run) -> Outcome {
   claim before Desk.advance(now) { RoundClock.now returned now and catch_up(now) returned true }
   claim before Desk.shut_down(now) { RoundClock.now returned now and catch_up(now) returned _ }
 
+  // A change counts as saved only once the record has synced it.
+  claim before Desk.mark_saved(changes) { last Record.save(_, changes, _) returned _ }
+
   clock = this_run.clock
   with Desk = Ledger.new(this_run.round, this_run.record is not none), Inbox = Arrivals.new() {
     (has_saved, outcome) = tasks.all(
