@@ -4,7 +4,7 @@
 // one at once, so a slow disk changes no outcome. The saved one replays each change once that's on
 // disk, just as a later run would. Assignments, receipts and reports go by the saved one.
 import ./project { Handover, Report, Verdict }
-import ./round { Change, Round }
+import ./round { Change, Round, loses_nothing }
 
 pub data Receipt { project: Text, judge: Text, verdict: Verdict }
 
@@ -20,6 +20,17 @@ pub type Ledger {
   // The projects that were reported only because the worker stopped. The record has them as open.
   left_open: Set<Text> = Set(),
 }
+  // Whatever happens, what's saved keeps every rank and score, and a finished project stays as it
+  // is.
+  claim every method {
+    if old @saved is some(previous) {
+      @saved is some(saved) and every name, entry in previous.projects {
+        saved.projects.get(name) is some(current) and loses_nothing(current, entry)
+      }
+    } else {
+      @saved is none
+    }
+  }
 
 // If there's a record, it has to hold the round as it's given.
 pub fn Ledger.new(take live: Round, has_record: Bool) -> Ledger {
@@ -30,6 +41,9 @@ pub fn Ledger.new(take live: Round, has_record: Bool) -> Ledger {
 pub fn Ledger.has_record(self) -> Bool { @saved is not none }
 
 pub fn Ledger.take_assignment(edit self, judge: Str) -> Text? {
+  claim Round.take_assignment(_, judge) returned result
+  claim if @saved is not none { identical(@live, old @live) }
+
   if edit @saved is some(saved) {
     saved.take_assignment(judge)
   } else {
@@ -38,17 +52,32 @@ pub fn Ledger.take_assignment(edit self, judge: Str) -> Text? {
 }
 
 pub fn Ledger.take_report(edit self) -> Report? {
+  claim Round.take_report returned result
+  claim if result is some(report) {
+    (@saved else @live).projects.get(report.project) is some(entry)
+      and entry.status is not :open
+      and report.is_right_for(entry)
+  }
+
   if edit @saved is some(saved) { saved.take_report() } else { @live.take_report() }
 }
 
 pub fn Ledger.needs_sending(self, name: Str, judge: Str, now: Duration) -> Bool {
+  claim Round.needs_sending(_, name, judge, now) returned result
+  claim if result { not @live.projects[name].conflicts.has(judge) }
+
   @live.needs_sending(name, judge, now)
 }
 
 pub fn Ledger.next_deadline(self) -> Duration? { @live.next_deadline() }
 
 // This isn't saved, so a later run sends the assignment again.
-pub fn Ledger.acknowledge(edit self, name: Str, judge: Str) { @live.acknowledge(name, judge) }
+pub fn Ledger.acknowledge(edit self, name: Str, judge: Str) {
+  claim Round.acknowledge(_, name, judge) called
+  claim identical(@saved, old @saved)
+
+  @live.acknowledge(name, judge)
+}
 
 pub fn Ledger.record_score(
   edit self,
@@ -57,6 +86,17 @@ pub fn Ledger.record_score(
   points: Int,
   now: Duration,
 ) -> Verdict {
+  claim Round.record_score(_, name, judge, points, now) returned result
+  claim identical(@saved, old @saved)
+
+  // The score that's to be saved is the one that was recorded.
+  claim @unsaved
+    == if result is :recorded and @saved is not none {
+      old @unsaved + [Change { at: now, project: name, event: :scored(judge, points) }]
+    } else {
+      old @unsaved
+    }
+
   verdict = @live.record_score(name, judge, points, now)
   if verdict is :recorded and @has_record() {
     @unsaved.push(Change { at: now, project: name, event: :scored(judge, points) })
@@ -66,6 +106,9 @@ pub fn Ledger.record_score(
 }
 
 pub fn Ledger.advance(edit self, now: Duration) -> List<Handover> {
+  claim Round.advance(_, now) returned result
+  claim identical(@saved, old @saved)
+
   if not @has_record() { return @live.advance(now) }
 
   @unsaved.append(@live.passed_cutoffs(now))
@@ -80,6 +123,9 @@ pub fn Ledger.advance(edit self, now: Duration) -> List<Handover> {
 
 // With a record, the unfinished projects are reported only after `stop_saving`.
 pub fn Ledger.shut_down(edit self, now: Duration) {
+  claim Round.shut_down(_, now) called
+  claim identical(@saved, old @saved)
+
   if @has_record() { @unsaved.append(@live.passed_cutoffs(now)) }
   @live.shut_down(now)
   @has_shut_down = true
@@ -98,15 +144,25 @@ pub fn Ledger.mark_saved(edit self, changes: [Change]) {
   }
 }
 
-// Every cutoff is later than this, so a shutdown at this time closes no project.
-const start_of_round = 0s
+// No cutoff has passed at this time.
+const earliest_time = Duration.from_seconds(Int.min_value())
 
 // Ends the round with what has been saved, which after a failure is less than what happened.
 pub fn Ledger.stop_saving(edit self) {
-  @live.shut_down(start_of_round)
+  // It adds no score and closes no project.
+  claim if old @saved is some(previous) {
+    @saved is some(saved) and every name, entry in previous.projects {
+      saved.projects[name].seats == entry.seats
+        and if entry.status is :open {
+          saved.projects[name].status is :incomplete and @left_open.has(name)
+        }
+    }
+  }
+
+  @live.shut_down(earliest_time)
   edit saved = @saved else return
   @left_open.extend(saved.open_projects())
-  saved.shut_down(start_of_round)
+  saved.shut_down(earliest_time)
 }
 
 // Says whether any later run on the record would bear the receipt out.
@@ -130,6 +186,27 @@ pub fn Ledger.hold_receipt(edit self, take receipt: Receipt) {
 
 // Returns the oldest of the judge's receipts that can go out now.
 pub fn Ledger.take_receipt(edit self, judge: Str) -> Receipt? {
+  claim if result is some(receipt) {
+    (old @held).get(judge) is some(waiting) and any held in waiting { held.receipt == receipt }
+  }
+
+  // No judge is told that their score is kept unless it's saved, or that it's too late for a
+  // project that the next run would have as open.
+  claim if result is some(receipt) and @saved is some(saved) {
+    match receipt.verdict {
+      :recorded | :already_scored => saved.projects.get(receipt.project) is some(entry)
+        and any seat in entry.seats { seat.judge == receipt.judge and seat.progress is :scored(_) }
+      :too_late =>
+        saved.projects.get(receipt.project)?.status != :open and not @left_open.has(receipt.project)
+      :not_assigned => true
+    }
+  }
+
+  // Nor is one kept back once it's borne out.
+  claim if result is none and @held.get(judge) is some(waiting) {
+    every held in waiting { not @is_borne_out(held.receipt) }
+  }
+
   at = try (try @held.get(judge)).find_where(held => @is_borne_out(held.receipt))
   edit waiting = @held[judge]
   receipt = copy waiting[at].receipt
