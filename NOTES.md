@@ -60,4 +60,6 @@ With `--record FILE`:
 - If the date was changed during the round, the saved dates disagree about how long the worker was down. The shortest time that isn't negative counts, since a cutoff can't be undone.
 - A last write that's all there but has been changed is damage too, unless it has the zero bytes that a power cut leaves. A record that has lost its end looks just like an earlier one, so it's carried on from there.
 - If the very first write was cut short, a new round starts.
+- If the disk fails just after a cut-short write has been dropped, the worker tries to put that back before it refuses FILE. If that fails too, FILE has lost only those bytes.
+- FILE may be a symbolic link. If its target has to be created, though, the target's folder isn't synced, so a power cut soon after could lose the new record.
 - A worker waits a quarter of a second for FILE to be free, in case one that was killed is still ending.

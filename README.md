@@ -17,8 +17,26 @@ With enough replies, `status` is `closed` and `scores` has three entries such as
 |-|-|
 | 0 | Every project closed |
 | 1 | Some are incomplete |
-| 2 | The command line or the round file is wrong, and nothing was sent |
+| 2 | The command line or the round file is wrong, or the record is refused, and nothing was sent |
 | 3 | Standard output failed, so the remaining reports went to standard error |
+| 4 | Saving failed, so the round was stopped as at a signal |
+
+## Saving the round, and carrying on
+
+    tmp/main example/round.json --record round.rec
+
+If the record is missing or empty, this starts a new round and saves it there. The start, each reserve, each recorded score and each project's finish is safe from a power cut before any assignment, receipt or report that depends on it goes out. A slow disk delays those, but a score still counts from its arrival. A signal still reports unfinished projects as incomplete, and they stay open in the record. If saving fails, the log says why and the round stops. A score that wasn't saved gets no receipt and is in no report.
+
+After a crash or a stop, run the same command again. It logs `carrying on the round; scores saved: 57`, and then:
+
+- It first prints the reports of all finished projects, in the round file's order, and then the others as they finish. So each run reports every project once, and its exit code and final count cover the whole round.
+- The round's clock has kept running, by the machine's date, so some cutoffs may have passed. If the date was set back, it resumes no earlier than anything saved.
+- Scores, ranks, deadlines, cutoffs and the reserves' workloads are kept, but nobody becomes overdue until twice `resend_every_seconds` after the restart.
+- Each unscored assignment of an open project is sent until it's acknowledged afresh, so that tablets learn where to reply.
+
+Between runs, the round file may change its layout, its `tablet` addresses and `resend_every_seconds`. Any other change, even to the order of a list, makes it a different round.
+
+A record is refused, and left as it was, if it holds a different round, isn't a record, is damaged, is in use by another worker, or can't be read, created or written. No folder is created for it. A last write that was cut short isn't damage, and is dropped. The record is text, with a checksum on each line (src/journal.stet), so don't edit it.
 
 ## The round file
 
@@ -70,6 +88,17 @@ These hold for the round (src/round.stet), whatever calls the worker makes, in a
 - An acknowledgment or a score is applied to the project that it names, and changes no other project.
 - Once deadlines have been checked, no open project is past its cutoff. Every overdue judge has had a reserve, unless none was eligible, the project holds three scores, or the check came at the very moment of its cutoff. A check adds nobody but a listed reserve, at most one for each overdue judge, with the full time to answer. It changes no score, rank or judge's deadline, and leaves a project with nothing due alone.
 - Its next deadline is neither early nor late: nothing is due up to that moment, and something is due at every later one. No reply brings it forward.
+- Replaying a saved change loses no rank or score, moves no cutoff, and changes no finished project and no other project. If it's accepted, the round has that score, that reserve at the next rank, or that finish. Resuming changes nothing about a project but its judges' deadlines, each of which becomes the later of what it was and the time given.
+
+With a record, the worker keeps a second copy of the round, which has only the changes that were saved (src/ledger.stet). These hold:
+
+- That copy never loses a rank or a score, and its finished projects never change. Replies and deadlines don't touch it. Assignments and reports are taken from it.
+- Each score that's recorded is queued to be saved, unchanged. Changes count as saved only after they've been encoded, added to the record and synced.
+- A `recorded` or `already_scored` receipt goes out only if that copy has the judge's score. A `too_late` one goes out only if that copy had the project as finished before the worker began to stop.
+- Stopping, at a signal or after a failure to save, adds no score to that copy and closes none of its projects.
+- A record is added to or cut only after it has been read and replayed without a refusal, and a run begins only once it has been synced. The time that's worked out for resuming is no earlier than that of any write.
+
+That each saved change replays as it first happened is checked on every save.
 
 These hold for the worker's tasks:
 
@@ -86,11 +115,14 @@ The proofs are about calls that return. They don't show that the worker never pa
 - Parsing the round file and its addresses, which files are refused, and what a refusal says. Those rules are checked at each start.
 - Encoding, sending and resending messages, and knowing which tablet a reply is from.
 - Working out when a reply arrived, and that the wait for unread replies gets them all.
-- Waking the timekeeper on time, and waking a link or the printer when there's work for it.
+- Waking the timekeeper on time, and waking a link, the printer or the record's task when there's work for it.
 - Choosing the least busy reserve.
+- That the next run has what was saved: queuing reserves and finishes to be saved, the record's format, reading it back and replaying all of it.
+- Telling damage from a write that was cut short, telling one round from another, the lock, and leaving a refused record as it was.
+- The time at which the clock resumes, the time that judges are given after a restart, and the order of the first reports.
 - Printing each report that the round hands out, signals and exit codes.
 - That lines stay whole when the reports and the log go to the same place.
 - What the log says, including each reserve and the totals of unreadable messages at the end, and that its waiting lines are all written.
 - That the judging goes on while nobody reads the log or the reports, or a tablet floods it.
 
-The tests compare whole rounds, their logs and the refusal of shared tablets with slow models, play many tablets at once on a simulated network that loses, repeats and reorders messages, and race scores with a signal. Scripts run the built worker with real sockets, on 3,000 projects, with unread and full pipes, with a tablet that floods it, and paused at random times.
+The tests compare whole rounds, their logs and the refusal of shared tablets with slow models, play many tablets at once on a simulated network that loses, repeats and reorders messages, and race scores with a signal. With a record, they compare rounds that are stopped and carried on with the slow model, and kill the worker, cut its power and fail or slow its disk while tablets reply. Scripts run the built worker with real sockets, on 3,000 projects, with unread and full pipes, with a tablet that floods it, paused at random times, and killed again and again with a record.
