@@ -92,10 +92,10 @@ These hold for the round (src/round.stet), whatever calls the worker makes, in a
 
 With a record, the worker keeps a second copy of the round, which has only the changes that were saved (src/ledger.stet). These hold:
 
-- That copy never loses a rank or a score, and its finished projects never change. Replies and deadlines don't touch it. Assignments and reports are taken from it.
+- That copy never loses a rank or a score, and its finished projects never change. Replies and deadlines don't reach it until they're saved. Assignments and reports are taken from it.
 - Each score that's recorded is queued to be saved, unchanged. Changes count as saved only after they've been encoded, added to the record and synced.
-- A `recorded` or `already_scored` receipt goes out only if that copy has the judge's score. A `too_late` one goes out only if that copy had the project as finished before the worker began to stop.
-- Stopping, at a signal or after a failure to save, adds no score to that copy and closes none of its projects.
+- A `recorded` or `already_scored` receipt goes out only if that copy has the judge's score. A `too_late` one goes out only if that copy has the project as finished, and not merely as left open when the worker stopped.
+- Once the last save is done or has failed, ending the round adds no score to that copy and closes none of its projects.
 - A record is added to or cut only after it has been read and replayed without a refusal, and a run begins only once it has been synced. The time that's worked out for resuming is no earlier than that of any write.
 
 That each saved change replays as it first happened is checked on every save.

@@ -175,7 +175,19 @@ fn Ledger.is_borne_out(self, receipt: Receipt) -> Bool {
   }
 }
 
+spec fn Ledger.is_holding(self, judge: Str, receipt: Receipt) -> Bool {
+  @held.get(judge) is some(waiting) and any held in waiting { held.receipt == receipt }
+}
+
 pub fn Ledger.hold_receipt(edit self, take receipt: Receipt) {
+  // It holds this receipt for its own judge, and makes up no other.
+  claim @is_holding(receipt.judge, receipt)
+  claim every judge: Text, other: Receipt {
+    if @is_holding(judge, other) {
+      (judge == receipt.judge and other == receipt) or (old self).is_holding(judge, other)
+    }
+  }
+
   edit waiting = @held.get_or_insert(receipt.judge, [])
   if edit waiting.first_where(held => held.receipt == receipt) is some(held) {
     held.copies += 1
@@ -186,9 +198,7 @@ pub fn Ledger.hold_receipt(edit self, take receipt: Receipt) {
 
 // Returns the oldest of the judge's receipts that can go out now.
 pub fn Ledger.take_receipt(edit self, judge: Str) -> Receipt? {
-  claim if result is some(receipt) {
-    (old @held).get(judge) is some(waiting) and any held in waiting { held.receipt == receipt }
-  }
+  claim if result is some(receipt) { (old self).is_holding(judge, receipt) }
 
   // No judge is told that their score is kept unless it's saved, or that it's too late for a
   // project that the next run would have as open.

@@ -410,6 +410,17 @@ test "a slow disk delays receipts and the report, but scores count from their ar
   })
 }
 
+test "a signal while the record is being opened still gets the projects reported" with scenarios {
+  with_volcano(() => {
+    set_disk_fault(:slow(5s))
+    process = start_command(recorded)
+    wait(1s)
+    process.signal(:term)
+    expect process.wait_for_exit(1m) == Int(unix.SignalKind.term.exit_code())
+    expect process.stdout() == report("incomplete", [])
+  })
+}
+
 // What a tablet heard from a worker that may have stopped at any moment.
 type Heard = nothing | assignment | receipt
 
