@@ -1,9 +1,11 @@
 # Notes
 
 ## Open questions about the spec
-- If saving fails, should an incomplete report list a score that arrived but wasn't saved? It doesn't, since the ticket has each score on disk before any report that depends on it. So for rule 7, a project hasn't got that score. It's in the log, and its tablet, which has no receipt, can send it to the next run.
+- Should extra time reopen a project whose finish is already in the record? It doesn't. The ticket moves "each project's cutoff", but that project may have been reported, and rule 15 says that its report stands. So after an outage, the very first restart needs `--extra-time`. One without it finishes each project whose cutoff has passed, for good.
 
 ## Rules that must always hold
+A project's cutoff is its `cutoff_seconds` plus any extra time.
+
 1. A project closes with exactly three scores, from the earliest-assigned judges who answered by its cutoff, whatever order their replies came in.
 2. A project closes before its cutoff only if no outstanding reply could change those three.
 3. A late score is accepted until the cutoff, and none is accepted after it.
@@ -23,24 +25,27 @@ With `--record FILE`:
 14. However and whenever the worker stops, the next run has every score whose receipt said `recorded` or `already_scored`, and every judge who was sent an assignment, at the same rank.
 15. Once a project is reported as closed, or as incomplete at its cutoff, every later run on that record gives the same report. A project that's only stopped, by a signal or a failure to save, stays open in the record.
 16. A score that wasn't saved gets no receipt and closes no project.
-17. A restart moves no cutoff, gives no judge a second reserve, and makes nobody overdue until twice `resend_every_seconds` after it. The round's clock never resumes earlier than anything saved.
-18. A FILE that holds a different round, isn't a record, is damaged, is in use or can't be read, created or written is refused and left as it was, and nothing is sent or reported. A last write that was cut short isn't damage.
+17. A restart moves no cutoff, except by more extra time. It gives no judge a second reserve, and makes nobody overdue until twice `resend_every_seconds` after it. The round's clock never resumes earlier than anything saved.
+18. A FILE that holds a different round, isn't a record, is damaged, is in use, has more extra time than `--extra-time` gives, or can't be read, created or written is refused and left as it was, and nothing is sent or reported. A last write that was cut short isn't damage.
+19. Extra time is on disk before anything is sent. However the worker stops, extra time that it has acted on is never lost or shortened in a later run on that record. `--extra-time` gives the total, so the same number again adds nothing.
 
 ## Other rules
-The owner has decided these six:
+The owner has decided these seven:
 - An overdue reserve gets a reserve too, unless the project already holds three scores. A new judge would rank below those three, so their score could never count.
 - A project that holds three scores at shutdown, while an earlier judge could still reply, is reported as incomplete with all of its scores.
 - If one of a project's first three judges has a conflict with it, the round is refused before anything is sent.
 - A judge can't change a score. The first to arrive stands.
 - The round starts even if some sockets can't be opened yet, as when there are more judges than the system's hard limit on open files. Those are logged and tried again, and their judges hear nothing meanwhile.
 - A socket that fails isn't replaced. That's logged, the judge isn't heard again, and reserves take over.
+- After a failure to save, a score that wasn't saved is in no report. So for rule 7, its project hasn't got it.
 
 The rest:
 - A score is any whole number that fits in 64 bits, since the spec gives no scale.
 - A reply counts from when it reaches the worker's machine, even if the worker is held up and reads it later. One at the very moment of a deadline is in time. The system holds a few hundred unread messages from each tablet, and any more are lost, as on the network.
 - A judge's time runs from when they're assigned, even if their tablet is off. Acknowledging doesn't extend it.
 - A reserve may also be one of another project's first three judges. There's no cap on a reserve's work, and an assignment that finished without their score still counts as part of it.
-- A judge who is first found overdue at or after the cutoff gets no reserve.
+- A judge who is first found overdue at or after the cutoff gets no reserve, unless a later run gives their project extra time before it's finished.
+- `--extra-time` is rounded to the nearest time that the round's clock can hold, other than 0. That's whole microseconds, up to about 36,000 years. The log gives the rounded number.
 - If no reserve is eligible, that's logged, and the project waits for the judges that it has.
 - A judge whose score was recorded gets `already_scored` for a repeat, even once the project is finished, and whether or not it was among the three.
 - A tablet isn't told when a project finishes without its score. It learns that from the `too_late` receipt, if the worker is still running.
@@ -59,6 +64,7 @@ With `--record FILE`:
 - Exit code 4 wins over 3, and over a signal.
 - If the date was changed during the round, the saved dates disagree about how long the worker was down. The shortest time that isn't negative counts, since a cutoff can't be undone.
 - A last write that's all there but has been changed is damage too, unless it has the zero bytes that a power cut leaves. A record that has lost its end looks just like an earlier one, so it's carried on from there.
+- Extra time is saved, logged and compared even if every project has finished.
 - If the very first write was cut short, a new round starts.
 - If the disk fails just after a cut-short write has been dropped, the worker tries to put that back before it refuses FILE. If that fails too, FILE has lost only those bytes.
 - FILE may be a symbolic link. If its target has to be created, though, the target's folder isn't synced, so a power cut soon after could lose the new record.
