@@ -30,9 +30,11 @@ pub data Score { rank: Int, judge: Text, points: Int }
 pub data Report { project: Text, status: Status, scores: List<Score> }
 pub Report is Json
 
-// `seats` is in the order assigned, so a judge's rank is their position plus one.
+// `seats` is in the order assigned, so a judge's rank is their position plus one. `cutoff` is
+// the round file's `planned_cutoff`, plus any extra time that came while the project was open.
 pub type Project {
   pub readonly name: Text,
+  pub readonly planned_cutoff: Duration,
   pub readonly cutoff: Duration,
   pub readonly answer_within: Duration,
   pub readonly conflicts: List<Text>,
@@ -64,9 +66,12 @@ pub type Project {
   claim every method {
     @name == old @name
       and @conflicts == old @conflicts
-      and @cutoff == old @cutoff
+      and @planned_cutoff == old @planned_cutoff
       and @answer_within == old @answer_within
   }
+
+  // Only extra time moves the cutoff.
+  claim every method except [set_extra_time] { @cutoff == old @cutoff }
 
 pub spec fn scores_held(seats: [Seat]) -> Int { seats.count(seat => seat.progress is :scored(_)) }
 
@@ -83,6 +88,7 @@ pub fn Project.new(
     == every at, judge in judges { not conflicts.has(judge) and not judges[..at].has(judge) }
   claim if succeeds {
     result.name == name
+      and result.planned_cutoff == cutoff
       and result.cutoff == cutoff
       and result.conflicts == conflicts
       and result.status is :open
@@ -101,7 +107,7 @@ pub fn Project.new(
   }
 
   seats = judges.map(judge => Seat { judge, due: answer_within })
-  Project { name, cutoff, answer_within, conflicts, seats }
+  Project { name, planned_cutoff: cutoff, cutoff, answer_within, conflicts, seats }
 }
 
 fn Seat.is_scored(self) -> Bool { @progress is :scored(_) }
@@ -291,6 +297,14 @@ pub fn Project.allow_until(edit self, time: Duration) {
 
   if @status is not :open { return }
   for edit seat in @seats { seat.due = max(seat.due, time) }
+}
+
+// A finished project may have been reported, so it gets no more time.
+pub fn Project.set_extra_time(edit self, total: Duration) {
+  claim @seats == old @seats and @status == old @status
+  claim if @status is :open { @cutoff == @planned_cutoff + total }
+
+  if @status is :open { @cutoff = @planned_cutoff + total }
 }
 
 pub fn Project.apply_cutoff(edit self, now: Duration) {

@@ -13,6 +13,7 @@ pub type Event = scored(judge: Text, points: Int) | overdue(judge: Text, reserve
 
 pub type Round {
   pub readonly projects: Map<Text, Project>,
+  pub readonly extra_time: Duration = 0s,
   reserves: Reserves,
   // For each judge, the projects that their tablet's task hasn't taken yet.
   new_assignments: Map<Text, Deque<Text>> = Map(),
@@ -28,6 +29,19 @@ pub type Round {
     every name: Text {
       @projects.has(name) == (old @projects).has(name)
         and @reserves.has(name) == (old @reserves).has(name)
+    }
+  }
+
+  // Every open project has just the round's extra time, and nothing but `extend` changes that.
+  claim every _, entry in @projects {
+    if entry.status is :open { entry.cutoff == entry.planned_cutoff + @extra_time }
+  }
+  claim every method except [extend] { @extra_time == old @extra_time }
+
+  // No project's time in the round file is ever changed.
+  claim every method {
+    every name, entry in old @projects {
+      @projects.get(name)?.planned_cutoff == entry.planned_cutoff
     }
   }
 
@@ -55,17 +69,19 @@ spec fn is_queued(queues: Map<Text, Deque<Text>>, judge: Str, name: Str) -> Bool
 }
 
 // The worker waits for a report on each project. It would wait forever for one that shared
-// another's name, or that had finished before the round began.
+// another's name, or that had finished before the round began. Extra time comes later.
 pub spec fn can_start(projects: [Project]) -> Bool {
   every at, entry in projects {
-    entry.status is :open and every earlier in 0..at { projects[earlier].name != entry.name }
+    entry.status is :open
+      and entry.cutoff == entry.planned_cutoff
+      and every earlier in 0..at { projects[earlier].name != entry.name }
   }
 }
 
 pub fn Round.new(projects: [Project], reserves: [Text]) -> Round {
   proved require can_start(projects)
 
-  claim result.projects.size == projects.size
+  claim result.projects.size == projects.size and result.extra_time == 0s
   claim every entry in projects { result.projects.get(entry.name) == entry }
   claim every judge: Text { result.reserves.has(judge) == reserves.has(judge) }
   claim result.taken_reports == [] and result.taken_assignments == []
@@ -179,6 +195,9 @@ pub fn Round.record_score(edit self, name: Str, judge: Str, points: Int, now: Du
   } else {
     result is :not_assigned
   }
+
+  // No score is accepted after the round file's cutoff plus the extra time.
+  claim if result is :recorded { now <= @projects[name].planned_cutoff + @extra_time }
 
   claim is_no_sooner(@next_deadline(), old @next_deadline())
 
@@ -445,6 +464,29 @@ pub fn Round.resume(edit self, heard_by: Duration) {
 
     @projects[name].allow_until(heard_by)
   }
+}
+
+// Says that all that has changed is an open project's cutoff, and that it's no earlier.
+spec fn is_extended(entry: Project, previous: Project) -> Bool {
+  entry.cutoff >= previous.cutoff
+    and (previous.status is :open or entry == previous)
+    and entry.status == previous.status
+    and entry.seats == previous.seats
+    and entry.conflicts == previous.conflicts
+    and entry.answer_within == previous.answer_within
+}
+
+// Makes `total` the extra time, or returns false if the round already has more.
+pub fn Round.extend(edit self, total: Duration) -> Bool {
+  claim result == (total >= old @extra_time)
+  claim if result { @extra_time == total } else { identical(self, old self) }
+  claim every name, entry in old @projects { is_extended(@projects[name], entry) }
+  claim identical(@reserves, old @reserves)
+
+  if total < @extra_time { return false }
+  @extra_time = total
+  for _, edit entry in @projects { entry.set_extra_time(total) }
+  true
 }
 
 // Returns the time after which `advance` has work to do, or none if every project is finished.

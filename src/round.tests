@@ -116,6 +116,29 @@ test "a resumed round gives judges time to be heard, but keeps later deadlines a
   expect round.advance(deadline) == []
 }
 
+test "extra time moves an open project's cutoff, but no judge's deadline" {
+  var round = Round.new([fair("a", ["ann", "bo", "cy"], 5m)], ["ray"])
+  expect round.extend(20m) and round.next_deadline() == 10m
+  expect round.advance(11m).size == 3 and round.take_assignment("ray") == "a"
+  expect round.needs_sending("a", "ann", 25m) and not round.needs_sending("a", "ann", 25m + 1us)
+  expect round.record_score("a", "ann", 5, 25m) == :recorded
+  expect round.record_score("a", "bo", 5, 25m + 1us) == :too_late
+}
+
+test "extra time is a total, which can be raised but not lowered" {
+  var round = Round.new([fair("a", ["ann", "bo", "cy"], 1m)], [])
+  expect round.extend(2m) and round.extend(2m) and round.next_deadline() == 3m
+  expect round.extend(4m) and round.next_deadline() == 5m
+  expect not round.extend(4m - 1us) and round.next_deadline() == 5m
+}
+
+test "extra time saves a project whose cutoff has passed, unless it has been finished" {
+  var round = Round.new([fair("a", ["ann", "bo", "cy"]), fair("b", ["ann", "bo", "cy"])], [])
+  expect round.replay(change(31m, "a", :cut_off)) and round.extend(20m)
+  expect round.record_score("a", "ann", 5, 40m) == :too_late
+  expect round.record_score("b", "ann", 5, 40m) == :recorded
+}
+
 // A slow model of the round, written from the words of SPEC.md, README.md and the tickets. Its time
 // is in whole minutes, and it looks at every project in every minute.
 
@@ -129,7 +152,12 @@ data ModelProject {
   report: Report? = none,
 }
 
-data Model { projects: List<ModelProject>, reserves: List<Text>, restarted: Int? = none }
+data Model {
+  projects: List<ModelProject>,
+  reserves: List<Text>,
+  restarted: Int? = none,
+  extra_minutes: Int = 0,
+}
 
 fn ModelProject.has_judge(self, judge: Str) -> Bool { @judges.any(((name, _)) => name == judge) }
 
@@ -171,8 +199,9 @@ fn Model.unscored(self, judge: Str) -> Int {
 fn Model.begin_minute(edit self, minute: Int) {
   for at in 0..@projects.size {
     if @projects[at].report is not none { continue }
-    if minute > @projects[at].cutoff { @projects[at].finish(can_close: true) }
-    if minute >= @projects[at].cutoff or @projects[at].points.size >= 3 { continue }
+    cutoff = @projects[at].cutoff + @extra_minutes
+    if minute > cutoff { @projects[at].finish(can_close: true) }
+    if minute >= cutoff or @projects[at].points.size >= 3 { continue }
     if @restarted is some(restart) and minute <= restart + 1 { continue }
 
     for (judge, assigned) in copy @projects[at].judges {
@@ -222,11 +251,17 @@ test "a round agrees with a slow model" (
   entries: [(Entry, Replies); 3],
   repeats: List<(Minutes, Index, Judge)>,
   shutdown: Minutes?,
+  extra: Minutes?,
 ) {
   (fresh_model, projects, replies) = set_up(entries)
   var model = fresh_model
   var round = Round.new(projects, model.reserves), reports = List<Report>()
-  for minute in 1..=(shutdown else 13) {
+  if extra is some(minutes) {
+    expect round.extend(1m * minutes)
+    model.extra_minutes = minutes
+  }
+
+  for minute in 1..=(shutdown else 25) {
     _ = round.advance(1m * minute)
     model.begin_minute(minute)
     for points, (when, at, judge) in replies + repeats {
