@@ -10,14 +10,21 @@ import ./round { Change }
 
 pub const heading = "collect record 1: "
 
-// The first write is always shorter than this, since a fingerprint has a fixed size.
+// The first write is always shorter than this, since none of its fields can be long.
 const max_start_bytes = 256
 
-pub data Start { fingerprint: Text, date: Moment }
+pub data Start { fingerprint: Text, date: Moment, extra_time: time.Seconds? = none }
 pub Start is Json { is_saved = true }
 
 // `date` and `time` are what the machine's date and the round's clock read as it was written.
-pub data Entry { date: Moment, time: time.Seconds, changes: List<Change> }
+// `extra_time` is the round's total from here on, which already applies to these changes.
+pub data Entry {
+  date: Moment,
+  time: time.Seconds,
+  extra_time: time.Seconds? = none,
+  changes: List<Change>,
+}
+
 pub Entry is Json { is_saved = true }
 
 // `size` is where the last whole write ends, and `checksum` is that write's.

@@ -1,5 +1,6 @@
 const noon = Moment.from_seconds(1_800_000_000)
 const start = Start { fingerprint: "f".repeat(64), date: noon }
+const longest = Duration.from_seconds(Int.max_value())
 
 fn entry(time: Duration, date_change: Duration = 0s) -> Entry {
   change = Change { at: time, project: "vol\ncano", event: :scored("bo", 80) }
@@ -38,6 +39,13 @@ test "a last write that was cut short is dropped, also if a power cut left zeros
       }
     }
   }
+}
+
+test "a first write with the longest extra time reads back, and isn't damage if it's cut short" {
+  extended = Start { ..start, extra_time: longest - each(0us, 1us) }
+  var checksum: u32 = 0
+  written = extended.encode(edit checksum)
+  expect read(written).start == extended and read(written[..written.size - 1]).start is none
 }
 
 test "any one changed byte before the last write is damage, even if that write was cut short" {

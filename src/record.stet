@@ -134,7 +134,16 @@ fn replay(found: Journal, round_plan: Plan) -> Round {
   }
 
   var resumed = Round.new(round_plan.projects, round_plan.reserves)
+  if found.start?.extra_time is some(total) and not resumed.extend(total) {
+    fail journal.Flaw.damaged(1)
+  }
+
+  // Each change is replayed with the extra time that it was made with.
   for at, entry in found.entries {
+    if entry.extra_time is some(total) and not resumed.extend(total) {
+      fail journal.Flaw.damaged(at + 2)
+    }
+
     for change in entry.changes {
       if not resumed.replay(change) { fail journal.Flaw.damaged(at + 2) }
     }

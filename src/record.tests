@@ -393,6 +393,47 @@ test "a record that this format's first version wrote still opens" with scenario
   })
 }
 
+// Writes a record of `two_projects` that has this extra time at its start, and then these entries.
+fn write_record(extra_time: Duration?, entries: [Entry]) {
+  start = journal.read(first_version).start else panic("it has one")
+  var checksum: u32 = 0
+  var contents = Start { ..start, date: Clock.now(), extra_time }.encode(edit checksum)
+  for entry in entries { contents.append(entry.encode(edit checksum)) }
+  write_file("round.rec", contents)
+}
+
+fn entry_at(time: Duration, extra_time: Duration?, name: Str, event: round.Event) -> Entry {
+  Entry {
+    date: Clock.now(),
+    time,
+    extra_time,
+    changes: [Change { at: time, project: name, event }],
+  }
+}
+
+test "each saved change is replayed with the extra time that it was made with" with scenarios {
+  with_files(two_projects, () => {
+    write_record(1s, [
+      entry_at(2s, none, "magnets", :cut_off),
+      entry_at(5s, 10.5s, "volcano", :scored("bo", 80)),
+    ])
+    process = start_command(recorded)
+    expect process.wait_for_exit(6900ms) is none and process.wait_for_exit(200ms) == 1
+    expect process.stdout().ends_with(report("incomplete", [(2, "bo", 80)]))
+    expect process.stderr().lines()[..2]
+      == ["carrying on the round; scores saved: 1", "extra time in seconds: 10.5"]
+  })
+}
+
+test "a record in which the extra time goes down is damaged" with scenarios {
+  with_files(two_projects, () => {
+    write_record(2s, [entry_at(1s, 1s, "volcano", :scored("bo", 80))])
+    expect_refused("round.json", "round.rec", "is damaged at line 2")
+    write_record(-1s, [])
+    expect_refused("round.json", "round.rec", "is damaged at line 1")
+  })
+}
+
 test "a slow disk delays receipts and the report, but scores count from their arrival"
     with scenarios {
   with_volcano(() => {
