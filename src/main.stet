@@ -1,4 +1,4 @@
-// collect ROUND_FILE [--record FILE]
+// collect ROUND_FILE [--record FILE] [--extra-time SECONDS]
 //
 // Runs a science fair's judging round.
 import cli
@@ -14,13 +14,28 @@ import ./worker { Outcome }
 // Collects judges' scores from their tablets, and prints a line of JSON for each project.
 data Options {
   round_file: cli.File,
-  record: cli.File?,  // save the round in FILE, or carry on the one that's there
+  record: cli.File?,     // save the round in FILE, or carry on the one that's there
+  extra_time: Seconds?,  // put each cutoff off by SECONDS in all
 }
 
-Options is cli.Cli { round_file as "ROUND_FILE", record as "--record FILE" }
+Options is cli.Cli {
+  round_file as "ROUND_FILE"
+  record as "--record FILE"
+  extra_time as "--extra-time SECONDS"
+}
+
+type Seconds = F64 where it > 0.0, "must be more than 0"
+
+const longest_time = Duration.from_seconds(Int.max_value())
+
+// Any number above 0 is allowed, even one that's too small or too large for the round's clock.
+fn nearest_time(seconds: Seconds) -> Duration {
+  max(Duration.from_float_seconds(seconds) else longest_time, 1us)
+}
 
 pub fn main() -> u8 {
   options = cli.read<Options>("collect") catch e { return cli.report(e) }
+  extra_time = options.extra_time.map(seconds => nearest_time(seconds))
   record_path = options.record?.path()
   if record_path is some(path) {
     record.check_apart(path, options.round_file.path()) catch e {
@@ -39,7 +54,7 @@ pub fn main() -> u8 {
       () => sockets.until_signal(
         [:int, :term, :hup],
         forever,
-        () => run_round(round_plan, record_path),
+        () => run_round(round_plan, record_path, extra_time),
       ),
       () => logbook.write_lines(),
     ) catch e {
@@ -53,12 +68,12 @@ pub fn main() -> u8 {
   if outcome.incomplete == 0 { 0 } else { 1 }
 }
 
-fn run_round(round_plan: Plan, record_path: Path?) -> Outcome {
+fn run_round(round_plan: Plan, record_path: Path?, extra_time: Duration?) -> Outcome {
   // A signal that comes while the record is being opened still gets every project reported.
   var this_run = if record_path is some(path) {
-    tasks.uncanceled(forever, () => record.open(path, round_plan))
+    tasks.uncanceled(forever, () => record.open(path, round_plan, extra_time))
   } else {
-    Run.without_record(round_plan)
+    Run.without_record(round_plan, extra_time)
   }
 
   worker.run(round_plan, edit this_run)

@@ -15,9 +15,11 @@ pub unique type Record { file: io.Appender, checksum: u32 }
 // What a run begins with. If there's a record, it holds this round.
 pub unique data Run { round: Round, clock: RoundClock, record: Record? }
 
-pub fn Run.without_record(round_plan: Plan) -> Run {
+pub fn Run.without_record(round_plan: Plan, extra_time: Duration?) -> Run {
   clock = RoundClock.new(0s)
-  Run { round: Round.new(round_plan.projects, round_plan.reserves), clock, record: none }
+  var fresh = Round.new(round_plan.projects, round_plan.reserves)
+  if extra_time is some(total) and not fresh.extend(total) { panic("extra time is above 0") }
+  Run { round: fresh, clock, record: none }
 }
 
 pub data Refusal { file: Text, reason: Reason }
@@ -25,6 +27,7 @@ pub data Refusal { file: Text, reason: Reason }
 pub type Reason =
   | has_round_file
   | different_round
+  | more_extra_time
   | flawed(journal.Flaw)
   | in_use
   | unusable(system.FsError)
@@ -34,6 +37,7 @@ Refusal is Shown {
     why: Text = match @reason {
       :has_round_file => "is the round file or its folder, and not a record"
       :different_round => "is the record of a different round"
+      :more_extra_time => "already has more extra time"
       :flawed(:not_a_record) => "isn't the record of a round"
       :flawed(:damaged(line)) => "is damaged at line {line}"
       :in_use => "is in use by another worker"
@@ -54,8 +58,9 @@ pub fn check_apart(path: Path, round_file: Path) {
 }
 
 // Starts a round in the file if it's missing or empty, and otherwise carries on the one it holds.
-pub fn open(path: Path, round_plan: Plan) -> Run {
-  start_or_carry_on(path, round_plan) catch e {
+// Without `extra_time`, the round keeps what it has.
+pub fn open(path: Path, round_plan: Plan, extra_time: Duration?) -> Run {
+  start_or_carry_on(path, round_plan, extra_time) catch e {
     reason: Reason = match e {
       Reason(reason) => reason
       journal.Flaw(flaw) => :flawed(flaw)
@@ -66,7 +71,7 @@ pub fn open(path: Path, round_plan: Plan) -> Run {
   }
 }
 
-fn start_or_carry_on(path: Path, round_plan: Plan) -> Run {
+fn start_or_carry_on(path: Path, round_plan: Plan, extra_time: Duration?) -> Run {
   // Nothing in the file is changed until all of it has been accepted.
   claim before io.Appender.add(_, _) { journal.read returned _ and replay returned _ }
   claim before io.Appender.cut_to(_, _) { journal.read returned _ and replay returned _ }
@@ -82,6 +87,9 @@ fn start_or_carry_on(path: Path, round_plan: Plan) -> Run {
   found = journal.read(contents)
   var resumed = replay(found, round_plan)
 
+  // This comes first, to save the projects whose cutoffs passed while the worker was down.
+  if extra_time is some(total) and not resumed.extend(total) { fail Reason.more_extra_time }
+
   // A killed worker may not have synced its last write, and only the last may be at risk.
   if not contents.is_empty() { file.sync() }
 
@@ -94,9 +102,9 @@ fn start_or_carry_on(path: Path, round_plan: Plan) -> Run {
   // Every run writes, even with nothing to add, which shows that the file can be written.
   var checksum = found.checksum
   first_write = if found.start is none {
-    Start { fingerprint: round_plan.fingerprint(), date }.encode(edit checksum)
+    Start { fingerprint: round_plan.fingerprint(), date, extra_time }.encode(edit checksum)
   } else {
-    Entry { date, time, changes }.encode(edit checksum)
+    Entry { date, time, extra_time, changes }.encode(edit checksum)
   }
 
   write_at_end(edit file, found.size, first_write) catch e {

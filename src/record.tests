@@ -45,10 +45,10 @@ fn expect_unscored(command: Str, names: [Str], logged: Str) {
   expect outcome.stdout == lines.join("")
 }
 
-fn expect_refused(round_name: Str, record_name: Str, why: Str) {
+fn expect_refused(round_name: Str, record_name: Str, why: Str, options: Str = "") {
   before = read_file_bytes(record_name)
   sends = Udp.write.calls.size
-  expect run_command("{round_name} --record {record_name}")
+  expect run_command("{round_name} --record {record_name} {options}")
     == CommandResult { exit_code: 2, stderr: "collect: {record_name} {why}\n" }
   expect read_file_bytes(record_name) == before and Udp.write.calls.size == sends
 }
@@ -390,6 +390,119 @@ test "a record that this format's first version wrote still opens" with scenario
     outcome = run_command(recorded)
     expect outcome.stderr == "carrying on the round; scores saved: 1\n0 closed, 2 incomplete\n"
     expect outcome.stdout.starts_with(report("incomplete", [(2, "bo", 80)]))
+  })
+}
+
+// In this round, only extra time lets anyone become overdue.
+fn short_round() -> Text {
+  two_projects
+    .replace("0.2,", `1.4, "resend_every_seconds": 0.1,`)
+    .replace("1.5", "0.8")
+    .replace("0.7", "0.4")
+}
+
+test "extra time is kept by the record, where it can be raised but not lowered" with scenarios {
+  with_files(short_round(), () => {
+    expect_unscored("round.json --extra-time 1.5", ["magnets", "volcano"], "overdue")
+    expect_unscored("{recorded} --extra-time 1.5", ["magnets", "volcano"], "overdue")
+    expect_unscored("{recorded} --extra-time 1.5", ["volcano", "magnets"], "carrying")
+    expect_refused("round.json", "round.rec", "already has more extra time", "--extra-time 1")
+    expect_unscored(recorded, ["volcano", "magnets"], "extra time in seconds: 1.5\n")
+
+    expect_unscored("{recorded} --extra-time 60", ["volcano", "magnets"], "seconds: 60\n")
+    write_file("round.rec", saved_bytes() + "12".bytes)
+    expect_refused("round.json", "round.rec", "already has more extra time", "--extra-time 1.5")
+    expect_unscored(recorded, ["volcano", "magnets"], "extra time in seconds: 60\n")
+
+    write_file("raised.json", short_round().replace("0.8", "2.3").replace("0.4", "1.9"))
+    options = each("", "--extra-time 1", "--extra-time 60")
+    expect_refused("raised.json", "round.rec", "is the record of a different round", options)
+  })
+}
+
+const before_extra_time: List<Text> = [
+  `collect record 1: 119 3776b681 {"fingerprint":"6c48703d71fa0bfbb331c42a73b012ea6a3e23d5df749b1c7d435685df693a12","date":"2099-01-06T09:00:00.000001Z"}`,
+  `123 3b434f44 {"date":"2099-01-06T09:00:00.101001Z","time":0.101,"changes":[{"at":0.1,"project":"volcano","event":{"scored":["bo",80]}}]}`,
+]
+
+test "a record from before there was extra time can be given some" with scenarios {
+  with_files(short_round(), () => {
+    write_file("round.rec", before_extra_time.join("\n") + "\n")
+    outcome = run_command("{recorded} --extra-time 1.5")
+    expect outcome.exit_code == 1 and outcome.stderr.contains("overdue")
+    expect outcome.stdout
+      == report("incomplete", []).replace("volcano", "magnets")
+        + report("incomplete", [(2, "bo", 80)])
+  })
+}
+
+test "extra time gives back an outage that ran past the cutoff, and later runs keep it"
+    with scenarios {
+  with_volcano(() => {
+    write_file("round.json", round_file.replace("180", "3600"))
+    started = Clock.monotonic()
+    first = start_round(recorded)
+    accept("bo")
+    expect score("bo", 80) == "recorded"
+    wait(3000s)
+    kill(first)
+    wait(1200s)
+
+    second = start_command("{recorded} --extra-time 1200")
+    for judge in ["ann", "cy", "ray"] { accept(judge) }
+    expect next_message("bo", 1ms) == "" and score("cy", 70) == "recorded"
+    kill(second)
+
+    (option, total) = each(("", 1200s), ("--extra-time 1200", 1200s), ("--extra-time 1300", 1300s))
+    third = start_command("{recorded} {option}")
+    accept("ray")
+    left = 3600s + total - (Clock.monotonic() - started)
+    expect third.wait_for_exit(left - 500ms) is none and score("ray", 60) == "recorded"
+    expect third.wait_for_exit(1s) == 0
+    expect third.stdout() == report("closed", [(2, "bo", 80), (3, "cy", 70), (4, "ray", 60)])
+    expect third.stderr().lines() == [
+      "carrying on the round; scores saved: 2",
+      "extra time in seconds: {total.seconds()}",
+      `"volcano": ray scored 60`,
+      "1 closed, 0 incomplete",
+    ]
+  })
+}
+
+test "extra time reopens no project that has finished, nor one that it's too short for"
+    with scenarios {
+  with_volcano(() => {
+    save_two_scores()
+    wait(1h)
+    incomplete = report("incomplete", [(2, "bo", 80), (3, "cy", 70)])
+    expect run_command("{recorded} {each("", "--extra-time 60")}").stdout == incomplete
+
+    later = start_command("{recorded} --extra-time 9000")
+    expect later.wait_for_exit(1s) == 1 and later.stdout() == incomplete
+    expect next_message("ann") == ""
+  })
+}
+
+test "any extra time above 0 is saved and logged, and a project still closes early" with scenarios {
+  with_volcano(() => {
+    (seconds, logged) = each(
+      ("1200.0", "1200"),
+      ("0.29", "0.29"),
+      ("1e3", "1000"),
+      ("0.0000001", "0.000001"),
+      ("99999999999.25", "99999999999.25"),
+      ("1e30", "1152921504606.847"),
+    )
+    process = start_round("{recorded} --extra-time {seconds}")
+    for judge in ["ann", "bo", "cy"] { accept(judge) }
+    for judge in ["ann", "bo", "cy"] { expect score(judge, 5) == "recorded" }
+    expect process.wait_for_exit(1s) == 0
+
+    for option in ["", "--extra-time {seconds}"] {
+      outcome = run_command("{recorded} {option}")
+      expect outcome.exit_code == 0
+      expect outcome.stderr.lines()[1] == "extra time in seconds: {logged}"
+    }
   })
 }
 
