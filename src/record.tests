@@ -330,7 +330,8 @@ test "a record that can't be written is refused, and left as it was" with scenar
       "the system reported an error"
     }
 
-    expect_refused("round.json", "round.rec", "can't be used as the record: {why}")
+    options = each("", "--extra-time 60")
+    expect_refused("round.json", "round.rec", "can't be used as the record: {why}", options)
   })
 }
 
@@ -636,5 +637,51 @@ test "however the worker stops, the next run bears out its receipts, assignments
     if first.stdout().contains("closed") or first.exit_code() == 1 {
       expect has_finished and second.stdout() == first.stdout()
     }
+  })
+}
+
+test "nothing is sent until the extra time is saved" with scenarios {
+  with_volcano(() => {
+    if each(false, true) { save_two_scores() } else { scene.switch_on_tablets() }
+    set_disk_fault(:slow(20s))
+    _ = start_command("{recorded} --extra-time 600")
+    expect next_message("ann", 5m) == assignment("ann")
+    scenarios.power_loss()
+    set_disk_fault(:ok)
+    expect run_command(recorded).stderr.contains("extra time in seconds: 600\n")
+  })
+}
+
+test "however the worker stops, the next run has the extra time that it acted on" with scenarios {
+  set_time_limit(120s)
+  with_volcano(() => {
+    scene.switch_on_tablets()
+    carries_on = each(false, true)
+    if carries_on {
+      earlier = start_command("{recorded} --extra-time 10")
+      accept("ann")
+      kill(earlier)
+      write_file("round.rec", saved_bytes() + "12".bytes)
+      wait(200s)
+    }
+
+    (first, heard) = simulate(() => {
+      process = start_command("{recorded} --extra-time 600")
+      (process, tasks.map(judges, judge => play(judge)))
+    })
+
+    scenarios.power_loss()
+    second = start_command(recorded)
+    wait(1s)
+    logged = second.stderr().lines().filter(line => line.starts_with("extra time"))
+    if heard.any(what => what is not :nothing) or first.stderr().contains("extra time") {
+      expect logged == ["extra time in seconds: 600"] and second.wait_for_exit(6m) is none
+    } else if logged != ["extra time in seconds: 600"] {
+      expect logged == if carries_on { ["extra time in seconds: 10"] } else { [] }
+    }
+
+    is_closed = second.wait_for_exit(15m) == 0
+    expect is_closed == second.stdout().contains("closed")
+    expect is_closed or second.exit_code() == 1
   })
 }

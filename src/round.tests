@@ -292,30 +292,48 @@ test "a round agrees with a slow model" (
 // What becomes of the worker at the end of a minute. If it stops, the next one to run restarts it.
 type Fate = runs | saves_later | stays_down | is_killed | is_killed_once_saved | gets_a_signal
 
+type Saved = change(Change) | extra_time(Duration)
+
 test "a round that's stopped and carried on agrees with a slow model" (
   entries: [(Entry, Replies); 3],
   repeats: List<(Minutes, Index, Judge)>,
   fates: [Fate?; 12],
+  extras: [Minutes?; 12],  // the extra time that's given, if the worker restarts in that minute
 ) {
   (fresh_model, projects, replies) = set_up(entries)
   fresh = Round.new(projects, fresh_model.reserves)
   var model = fresh_model, saved_model = fresh_model
   var run = Ledger.new(fresh, has_record: true), is_up = true
-  var on_disk = List<Change>(), reports = List<Report>()
-  for minute in 1..=13 {
+  var on_disk = List<Saved>(), reports = List<Report>()
+  for minute in 1..=25 {
     fate = if minute <= 12 { fates[minute - 1] else :runs } else { :runs }
     if not is_up {
       if fate is :stays_down { continue }
       var resumed = fresh
-      for saved in on_disk { expect resumed.replay(saved) }
+      for saved in on_disk {
+        match saved {
+          :change(change) => expect resumed.replay(change)
+          :extra_time(total) => expect resumed.extend(total)
+        }
+      }
+
+      var extra_minutes = saved_model.extra_minutes
+      if minute <= 12 and extras[minute - 1] is some(minutes) {
+        is_accepted = resumed.extend(1m * minutes)
+        expect is_accepted == (minutes >= extra_minutes)
+        if not is_accepted { continue }
+        on_disk.push(:extra_time(1m * minutes))
+        extra_minutes = minutes
+      }
+
       for cutoff in resumed.passed_cutoffs(1m * minute) {
         expect resumed.replay(cutoff)
-        on_disk.push(cutoff)
+        on_disk.push(:change(cutoff))
       }
 
       resumed.resume(1m * (minute + 1))
       (run, is_up, reports) = (Ledger.new(resumed, has_record: true), true, [])
-      model = Model { ..saved_model, restarted: minute }
+      model = Model { ..saved_model, restarted: minute, extra_minutes }
       model.begin_minute(minute)
       saved_model = model
       while run.take_report() is some(report) { reports.push(report) }
@@ -333,7 +351,7 @@ test "a round that's stopped and carried on agrees with a slow model" (
     if fate is :gets_a_signal { run.shut_down(1m * minute) }
     if fate is not :saves_later | :is_killed {
       changes = run.take_unsaved() else []
-      on_disk.extend(changes)
+      for change in changes { on_disk.push(:change(change)) }
       run.mark_saved(changes)
       saved_model = model
     }

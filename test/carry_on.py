@@ -54,6 +54,31 @@ def test_a_file_that_cant_grow(record, stderr):
         assert worker.returncode == 4, worker.returncode
 
 
+def test_extra_time_after_a_kill_that_outlasts_the_cutoff():
+    def log_and_exit_code(*options):
+        done = subprocess.run(command("extra.rec") + list(options), capture_output=True, timeout=PATIENCE)
+        return done.stderr.decode().splitlines(), done.returncode
+
+    short = [project("volcano", ["ann", "bo", "cy"], 0.1)]
+    with running(short, options=["--record", "extra.rec", "--extra-time", "5"]) as (worker, tablets):
+        tablets["ann"].await_assignment()
+        worker.kill()
+        worker.wait()
+        time.sleep(5.2)
+        assert log_and_exit_code("--extra-time", "1.5") == (["collect: extra.rec already has more extra time"], 2)
+
+    # These are new tablets, at other addresses.
+    with running(short, options=["--record", "extra.rec", "--extra-time", "600.5"]) as (worker, tablets):
+        for tablet in tablets.values():
+            tablet.await_assignment()
+            tablet.send_score("volcano", 5)
+            assert tablet.await_verdict() == "recorded"
+        assert worker.wait(PATIENCE) == 0
+
+    log = ["carrying on the round; scores saved: 3", "extra time in seconds: 600.5", "1 closed, 0 incomplete"]
+    assert log_and_exit_code() == (log, 0)
+
+
 def test_a_large_fair_thats_killed_again_and_again():
     """Every fourth project's first judge is silent. The others score each assignment that they get."""
     judges = [f"judge{n}" for n in range(PROJECTS // 5)]
@@ -133,5 +158,6 @@ resource.setrlimit(resource.RLIMIT_NOFILE, (max_files, max_files))
 test_a_running_worker_keeps_others_out()
 test_a_file_that_cant_grow("full.rec", subprocess.DEVNULL)
 test_a_file_that_cant_grow("unread.rec", full_pipe()[1])  # It stops even if nobody reads its log.
+test_extra_time_after_a_kill_that_outlasts_the_cutoff()
 signal.alarm(0)
 test_a_large_fair_thats_killed_again_and_again()
