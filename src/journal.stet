@@ -107,6 +107,19 @@ pub fn Journal.score_count(self) -> Int {
   @entries.sum(entry => entry.changes.count(change => change.event is :scored(_, _)))
 }
 
+// Says that no write has more extra time than this.
+pub spec fn Journal.is_within(self, extra_time: Duration) -> Bool {
+  (@start?.extra_time else 0s) <= extra_time
+    and every entry in @entries { (entry.extra_time else 0s) <= extra_time }
+}
+
+// Says that this is no extra time at all, or that some write has it.
+pub spec fn Journal.allows(self, extra_time: Duration) -> Bool {
+  extra_time == 0s
+    or @start?.extra_time == extra_time
+    or any entry in @entries { entry.extra_time == extra_time }
+}
+
 // Returns the time on the round's clock, if the machine's date is `today`.
 //
 // Each write gives an answer, and they differ if the date was changed between writes. A cutoff

@@ -108,6 +108,7 @@ pub fn read(path: Path) -> Plan { to_plan(settings.read_json<RoundFile>(path)) }
 spec fn ProjectEntry.describes(self, made: Project, answer_within: Duration) -> Bool {
   made.name == @name
     and made.conflicts == @conflicts
+    and made.planned_cutoff == @cutoff_seconds
     and made.cutoff == @cutoff_seconds
     and made.answer_within == answer_within
     and made.seats.size == 3

@@ -16,6 +16,8 @@ pub unique type Record { file: io.Appender, checksum: u32 }
 pub unique data Run { round: Round, clock: RoundClock, record: Record? }
 
 pub fn Run.without_record(round_plan: Plan, extra_time: Duration?) -> Run {
+  claim result.round.extra_time == (extra_time else 0s)
+
   clock = RoundClock.new(0s)
   var fresh = Round.new(round_plan.projects, round_plan.reserves)
   if extra_time is some(total) and not fresh.extend(total) { panic("extra time is above 0") }
@@ -81,6 +83,26 @@ fn start_or_carry_on(path: Path, round_plan: Plan, extra_time: Duration?) -> Run
     result.record is some(opened) and opened.file.synced_size == opened.file.size
   }
 
+  // The run has no less extra time than was ever saved, and no more than was saved or is given.
+  claim if succeeds {
+    any journal.read returned found {
+      found.is_within(result.round.extra_time)
+        and if extra_time is some(total) {
+          result.round.extra_time == total
+        } else {
+          found.allows(result.round.extra_time)
+        }
+    }
+  }
+
+  // What's given is in the run's first write.
+  claim before Start.encode(start, _) { start.extra_time == extra_time }
+  claim before Entry.encode(entry, _) { entry.extra_time == extra_time }
+  claim if succeeds {
+    result.record is some(opened)
+      and (Start.encode returned opened.file.added or Entry.encode returned opened.file.added)
+  }
+
   existed = io.exists(path)
   var file = io.open_appender(path, wait: lock_wait)
   contents = read_contents(file.file)
@@ -136,6 +158,9 @@ fn read_contents(file: io.File) -> List<u8> {
 
 fn replay(found: Journal, round_plan: Plan) -> Round {
   claim if succeeds and found.start is some(start) { Plan.fingerprint returned start.fingerprint }
+  claim if succeeds {
+    found.is_within(result.extra_time) and found.allows(result.extra_time)
+  }
 
   if found.start is some(start) and start.fingerprint != round_plan.fingerprint() {
     fail Reason.different_round
