@@ -31,12 +31,24 @@ After a crash or a stop, run the same command again. It logs `carrying on the ro
 
 - It first prints the reports of all finished projects, in the round file's order, and then the others as they finish. So each run reports every project once, and its exit code and final count cover the whole round.
 - The round's clock has kept running, by the machine's date, so some cutoffs may have passed. If the date was set back, it resumes no earlier than anything saved.
-- Scores, ranks, deadlines, cutoffs and the reserves' workloads are kept, but nobody becomes overdue until twice `resend_every_seconds` after the restart.
+- Scores, ranks, deadlines, cutoffs, extra time and the reserves' workloads are kept, but nobody becomes overdue until twice `resend_every_seconds` after the restart.
 - Each unscored assignment of an open project is sent until it's acknowledged afresh, so that tablets learn where to reply.
 
 Between runs, the round file may change its layout, its `tablet` addresses and `resend_every_seconds`. Any other change, even to the order of a list, makes it a different round.
 
-A record is refused, and left as it was, if it holds a different round, isn't a record, is damaged, is in use by another worker, or can't be read, created or written. No folder is created for it. A last write that was cut short isn't damage, and is dropped. The record is text, with a checksum on each line (src/journal.stet), so don't edit it.
+A record is refused, and left as it was, if it holds a different round, isn't a record, is damaged, is in use by another worker, has more extra time than the option gives, or can't be read, created or written. No folder is created for it. A last write that was cut short isn't damage, and is dropped. The record is text, with a checksum on each line (src/journal.stet), so don't edit it.
+
+## Giving the judges extra time
+
+    tmp/main example/round.json --record round.rec --extra-time 1200
+
+Each project's cutoff becomes its `cutoff_seconds` plus that many seconds, which is any number above 0, such as `1200` or `1.5`. Scores are accepted, assignments are resent and reserves are added until then. A judge's time to answer stays the same, and so does closing early. It works with or without `--record`, on a new round or one that's carried on. Each run that has extra time logs `extra time in seconds: 1200` at its start.
+
+A record saves the extra time before anything is sent, and a later run without the option keeps it. The number is the total, so the same one again adds nothing, and a larger one replaces it. A smaller one is refused with `collect: round.rec already has more extra time`.
+
+**After an outage, give the option on the first restart.** It saves the projects whose cutoffs passed while the worker was down, but it doesn't reopen one that a run has finished.
+
+Don't open a record that has extra time with a version of the worker from before this option, which would ignore it.
 
 ## The round file
 
@@ -83,6 +95,7 @@ These hold for each project (src/project.stet), for any replies in any order, gi
 These hold for the round (src/round.stet), whatever calls the worker makes, in any order:
 
 - It has every project and reserve in the plan that it's given, and never gains or loses one.
+- Each open project's cutoff is the round file's plus the round's extra time, and no score is accepted after that. A new total is taken just if it's no less than the old one. It changes nothing about a project but its cutoff, and nothing about a finished one. No other call changes the extra time.
 - It hands out exactly one report for each finished project, with the scores described above, and none for an open one. A shutdown finishes every project, and loses no score.
 - Every judge on a panel, including each reserve, is queued to be told of it.
 - An acknowledgment or a score is applied to the project that it names, and changes no other project.
@@ -97,6 +110,8 @@ With a record, the worker keeps a second copy of the round, which has only the c
 - A `recorded` or `already_scored` receipt goes out only if that copy has the judge's score. A `too_late` one goes out only if that copy has the project as finished, and not merely as left open when the worker stopped.
 - Once the last save is done or has failed, ending the round adds no score to that copy and closes none of its projects.
 - A record is added to or cut only after it has been read and replayed without a refusal, and a run begins only once it has been synced. The time that's worked out for resuming is no earlier than that of any write.
+
+A run begins with just the extra time that it's given, or with the most in the writes that were read from its record if it's given none. It never begins with less than any of those writes has. What it's given is in its first write, which is synced before the run begins (src/record.stet).
 
 That each saved change replays as it first happened is checked on every save.
 
@@ -113,6 +128,7 @@ The proofs are about calls that return. They don't show that the worker never pa
 ## What's only tested
 
 - Parsing the round file and its addresses, which files are refused, and what a refusal says. Those rules are checked at each start.
+- Reading `--extra-time` and passing it on, and that each saved change is replayed with the extra time that it was made with.
 - Encoding, sending and resending messages, and knowing which tablet a reply is from.
 - Working out when a reply arrived, and that the wait for unread replies gets them all.
 - Waking the timekeeper on time, and waking a link, the printer or the record's task when there's work for it.
@@ -125,4 +141,4 @@ The proofs are about calls that return. They don't show that the worker never pa
 - What the log says, including each reserve and the totals of unreadable messages at the end, and that its waiting lines are all written.
 - That the judging goes on while nobody reads the log or the reports, or a tablet floods it.
 
-The tests compare whole rounds, their logs and the refusal of shared tablets with slow models, play many tablets at once on a simulated network that loses, repeats and reorders messages, and race scores with a signal. With a record, they compare rounds that are stopped and carried on with the slow model, and kill the worker, cut its power and fail or slow its disk while tablets reply. Scripts run the built worker with real sockets, on 3,000 projects, with unread and full pipes, with a tablet that floods it, paused at random times, and killed again and again with a record.
+The tests compare whole rounds, their logs and the refusal of shared tablets with slow models, play many tablets at once on a simulated network that loses, repeats and reorders messages, and race scores with a signal. With a record, they compare rounds that are stopped, carried on and given extra time with the slow model, and kill the worker, cut its power and fail or slow its disk while tablets reply. Scripts run the built worker with real sockets, on 3,000 projects, with unread and full pipes, with a tablet that floods it, paused at random times, and killed again and again with a record.
