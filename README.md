@@ -81,7 +81,11 @@ A judge is known only by their tablet's address, and nothing is encrypted, so us
 
 ## What's proved
 
-Once the round file has been parsed and accepted, the plan has its reserves and its projects, each with just the judges, conflicts and time limits that were written (src/plan.stet). Each judge has the tablet that was parsed for them, and no two have the same one. The search for a shared tablet finds one only if there is one, and then it finds the first judge to repeat one and the judge who had it.
+The rules below are about the replies that the worker has read. A reply that arrives before a cutoff or a shutdown should always count, but it isn't proved that the worker reads it in time. It can miss one when hundreds of other tablets are off (see the bug in [REVIEWS.md](REVIEWS.md)).
+
+The proofs also don't show that the worker never panics, or that its tasks do their work, or do it on time.
+
+Once the round file has been parsed and accepted, the plan has its reserves and its projects, each with just the judges, conflicts and time limits that were written (src/plan.stet). Each judge has the tablet that was parsed for them, and no two have the same port and host name. The search for a shared tablet raises no false alarm, and it finds the first judge to repeat one and the judge who had it.
 
 These hold for each project (src/project.stet), for any replies in any order, given the times and names that the worker passes in:
 
@@ -95,15 +99,17 @@ These hold for each project (src/project.stet), for any replies in any order, gi
 These hold for the round (src/round.stet), whatever calls the worker makes, in any order:
 
 - It has every project and reserve in the plan that it's given, and never gains or loses one.
-- Each open project's cutoff is the round file's plus the round's extra time, and no score is accepted after that. A new total is taken just if it's no less than the old one. It changes nothing about a project but its cutoff, and nothing about a finished one. No other call changes the extra time.
+- Each open project's cutoff is the round file's plus the round's extra time, and no score is accepted after that.
+- A new total of extra time is refused if it's less than the old one, and otherwise replaces it. That moves the open projects' cutoffs, and changes nothing else about any project. Nothing else changes the extra time.
 - It hands out exactly one report for each finished project, with the scores described above, and none for an open one. A shutdown finishes every project, and loses no score.
 - Every judge on a panel, including each reserve, is queued to be told of it.
 - An acknowledgment or a score is applied to the project that it names, and changes no other project.
 - Once deadlines have been checked, no open project is past its cutoff. Every overdue judge has had a reserve, unless none was eligible, the project holds three scores, or the check came at the very moment of its cutoff. A check adds nobody but a listed reserve, at most one for each overdue judge, with the full time to answer. It changes no score, rank or judge's deadline, and leaves a project with nothing due alone.
-- Its next deadline is neither early nor late: nothing is due up to that moment, and something is due at every later one. No reply brings it forward.
-- Replaying a saved change loses no rank or score, moves no cutoff, and changes no finished project and no other project. If it's accepted, the round has that score, that reserve at the next rank, or that finish. Resuming changes nothing about a project but its judges' deadlines, each of which becomes the later of what it was and the time given.
+- The time that it gives for the next check of deadlines is neither early nor late. No reply brings it forward.
+- Replaying a saved change loses no rank or score, moves no cutoff, and changes no finished project and no other project. If it's accepted, the round has that score, that reserve at the next rank, or that finish.
+- The time that judges are given after a restart only puts off their deadlines, and changes nothing else about a project.
 
-With a record, the worker keeps a second copy of the round, which has only the changes that were saved (src/ledger.stet). These hold:
+With a record, the worker keeps a second copy of the round, which has only the changes that were saved (src/ledger.stet). That it makes this copy is only tested. Given the copy, these hold:
 
 - That copy never loses a rank or a score, and its finished projects never change. Replies and deadlines don't reach it until they're saved. Assignments and reports are taken from it.
 - Each score that's recorded is queued to be saved, unchanged. Changes count as saved only after they've been encoded, added to the record and synced.
@@ -111,7 +117,7 @@ With a record, the worker keeps a second copy of the round, which has only the c
 - Once the last save is done or has failed, ending the round adds no score to that copy and closes none of its projects.
 - A record is added to or cut only after it has been read and replayed without a refusal, and a run begins only once it has been synced. The time that's worked out for resuming is no earlier than that of any write.
 
-A run begins with just the extra time that it's given, or with the most in the writes that were read from its record if it's given none. It never begins with less than any of those writes has. What it's given is in its first write, which is synced before the run begins (src/record.stet).
+A run never begins with less extra time than it read from its record. It has exactly the extra time that it's given, or else the most that it read. Extra time that it's given goes in its first write to the record, which is synced before the run begins (src/record.stet).
 
 That each saved change replays as it first happened is checked on every save.
 
@@ -120,17 +126,15 @@ These hold for the worker's tasks:
 - A link sends an assignment only after the round has said that it's needed, which it never says for a judge who has a conflict.
 - Every score or acknowledgment that has been decoded goes to the round unchanged, as from the judge whose tablet the link was given. A score goes with the time worked out for its own datagram's arrival, and its receipt has the round's verdict.
 - Each message that can't be decoded is counted once, against its own tablet. A tablet's first 11 add one line each to the log's queue, and later ones add none. A message that can be decoded adds a line just if it's a score that was recorded. Adding a line never drops or changes one that's waiting (src/logbook.stet).
-- Deadlines are checked, and the round is shut down, only at a time read from the clock, and only after a wait for the replies up to then.
+- Deadlines are checked, and a signal shuts the round down, only at a time read from the clock, and only after a wait for unread replies. That wait isn't proved to get them all.
 - The judging never uses the calls that always block on a full log or output. The log's own task may, if it can't open standard error. The other calls can still block on a terminal that the worker can't open for itself (NOTES.md, rule 8).
-
-The proofs are about calls that return. They don't show that the worker never panics, or that its tasks make their calls, or make them on time.
 
 ## What's only tested
 
 - Parsing the round file and its addresses, which files are refused, and what a refusal says. Those rules are checked at each start.
 - Reading `--extra-time` and passing it on, and that each saved change is replayed with the extra time that it was made with.
 - Encoding, sending and resending messages, and knowing which tablet a reply is from.
-- Working out when a reply arrived, and that the wait for unread replies gets them all.
+- Working out when a reply arrived, and waiting for unread replies, which has the bug named above.
 - Waking the timekeeper on time, and waking a link, the printer or the record's task when there's work for it.
 - Choosing the least busy reserve.
 - That the next run has what was saved: queuing reserves and finishes to be saved, the record's format, reading it back and replaying all of it.
