@@ -51,3 +51,53 @@ These are gaps that README.md or NOTES.md names. Each was tried, and each could 
 - 30,000 projects and 300 judges, which ran on time. Reopening the 32 MB record and reporting took 1.4 seconds.
 
 A real power cut, a slow disk and a change of the machine's date weren't tried.
+
+## 2027-01-06, a second review, at e139a07
+
+One bug was found. It does the same harm as the one above, which is still open, but in a smaller fair and with no tablet off. So try both scripts on any fix. README.md warns only of tablets that are off.
+
+### Bug: with every tablet on, scores that arrived in time are refused if the worker is held up over a cutoff
+
+**Input.** There are 150 judges with five projects each, so 250 projects, all with a cutoff of 2 seconds. The worker has `--record`. It's paused at about 0.5 seconds, every judge sends their five scores once, and it goes on at about 2.5 seconds. Run this in an empty folder, with the built worker as its argument:
+
+```python
+import json, signal, socket, subprocess, sys, time
+tablets = {f"j{n}": socket.socket(type=socket.SOCK_DGRAM) for n in range(150)}
+for t in tablets.values(): t.bind(("127.0.0.1", 0))
+projects = [dict(name=f"p{n}", judges=[f"j{n // 5 * 3 + k}" for k in range(3)], conflicts=[], cutoff_seconds=2) for n in range(250)]
+with open("round.json", "w") as file:
+    json.dump(dict(answer_within_seconds=600, reserves=[], projects=projects,
+        judges=[dict(name=j, tablet=f"127.0.0.1:{t.getsockname()[1]}") for j, t in tablets.items()]), file)
+worker = subprocess.Popen([sys.argv[1], "round.json", "--record", "round.rec"], stdout=subprocess.DEVNULL)
+for t in tablets.values(): t.connect(t.recvfrom(999)[1])
+time.sleep(0.5); worker.send_signal(signal.SIGSTOP)
+for p in projects:
+    for j in p["judges"]: tablets[j].send(json.dumps(dict(type="score", project=p["name"], points=90)).encode())
+time.sleep(2); worker.send_signal(signal.SIGCONT); worker.wait()
+```
+
+**Right answer.** The log ends with `250 closed, 0 incomplete`, since every score arrived over a second before the cutoff (SPEC.md, and rules 1 and 3). NOTES.md says that a reply counts from its arrival, "even if the worker is held up and reads it later".
+
+**What it did.** In 17 runs of 20, it ended with `210 closed, 40 incomplete`. In rounds like this one where I read the receipts, 110 scores were in no report, and all 110 got `too_late`. The system dropped no datagram. The loss is for good, since a later run with `--extra-time 60` reports the same.
+
+It depends on timing. These variations show its reach:
+- **A slow disk is enough.** With no pause, and one `write` to the record delayed by 1.5 seconds (by strace), the same 110 scores were lost in 4 runs of 8. They had arrived a second before the cutoff. Rule 13 says that with a slow disk "a score still counts from its arrival". A delayed `fsync` lost nothing.
+- **A project can close with the wrong three.** Ann, at rank 1, was overdue, and her reserve had scored. She sent her score during the pause, before the cutoff. In 4 runs of 5 she got `too_late`, and the project was `closed` with ranks 2, 3 and 4. Nothing in that report looks wrong.
+- With no pause and no slow disk, 300 tablets that sent ten scores each in the last 15 ms lost 40 of them, in 1 run of 8.
+- With a pause, it was seen with 129 tablets, and not with 126 or fewer. Without `--record`, it was seen only with 900 tablets that had 20 scores each, where up to 12,880 of the 18,000 were lost.
+
+### For the owner to decide
+The first two are gaps that README.md or NOTES.md names. I tried them by changing the record's dates and checksums, and not the machine's date.
+- **A date that was set back during the round lets late scores in after a restart.** With a cutoff of 3 seconds, and the date set back 3 seconds before the first score was saved, the next run recorded a score at 4.7 seconds and closed the project. The record's later dates showed that the cutoff had passed. The log doesn't say that the dates disagreed.
+- **A date that's too late at a restart ends the round for good.** With the date an hour ahead, as it may be after a power cut, a project with 55 seconds left was finished as incomplete at once. The log doesn't say what time the round resumed at.
+- **A tablet's name isn't looked up again once it has an address.** When the name first gave an old address, and the right one half a second later, the tablet was never sent its assignment, and the log didn't mention it. Neither README.md nor NOTES.md says so.
+
+### What else was tried, with no bug found
+- 27 odd messages from a tablet: empty, deeply nested, of nearly the largest size, with bad UTF-8, repeated or extra fields, and points such as `90.0`, `9e1` and `87.5`.
+- A failed lock, read, write, sync or cut while a record is reopened, with and without a last write that was cut short. No saved score was lost.
+- Up to 600 tablets whose names fail or get no answer beside three that work, and a name that appears late. For these and the changed address above, a copy of the built worker was pointed at a name server on the loopback address.
+- A round file from a pipe. A record that's a device, a pipe, a hard link to the round file, or in a linked folder. Options given twice, logs that are appended to, and `nohup`.
+- A terminal that's stopped by Ctrl-S or hung up, and a restart with extreme values of `resend_every_seconds`.
+- SIGTERM just after up to 900 tablets, all on, had sent their scores.
+
+A real power cut, a machine that sleeps and a real network weren't tried.
