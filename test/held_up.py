@@ -3,19 +3,13 @@
 
 This needs real sockets, since the simulated network stamps a datagram only as it's read.
 """
-import os
 import random
 import signal
 import time
 
-from tablets import final_reports, project, report, running
+from tablets import final_reports, hold_up, project, report, running
 
 JUDGES = ["ann", "bo", "cy"]
-
-
-def hold_up(worker):
-    worker.send_signal(signal.SIGSTOP)
-    os.waitpid(worker.pid, os.WUNTRACED)
 
 
 def test_unread_score_displaces_the_reserve():

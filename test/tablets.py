@@ -2,6 +2,7 @@
 import contextlib
 import json
 import os
+import resource
 import signal
 import socket
 import subprocess
@@ -11,6 +12,13 @@ PATIENCE = 20  # seconds to wait for anything that should come at once
 
 def project(name, judges, cutoff):
     return {"name": name, "judges": judges, "conflicts": [], "cutoff_seconds": cutoff}
+
+
+def crowd(prefix, size, projects_each, cutoff):
+    """Returns this many judges, who work in threes, and their projects."""
+    judges = [f"{prefix}{n}" for n in range(size)]
+    panels = [judges[n : n + 3] for n in range(0, size, 3)] * projects_each
+    return judges, [project(f"{prefix}{n:05}", panel, cutoff) for n, panel in enumerate(panels)]
 
 
 def report(name, status, scores):
@@ -31,6 +39,10 @@ class Tablet(socket.socket):
             datagram, sender = self.recvfrom(65536)
             if json.loads(datagram)["type"] == "assignment":  # Another script's score may stray here.
                 return self.connect(sender)
+
+    def switch_off(self):
+        """Has the system refuse the worker's messages, but keeps the port from other scripts."""
+        self.connect(self.getsockname())
 
     def send_score(self, name, points):
         self.send(json.dumps({"type": "score", "project": name, "points": points}).encode())
@@ -53,19 +65,30 @@ def full_pipe():
     return reader, writer
 
 
+def hold_up(worker):
+    worker.send_signal(signal.SIGSTOP)
+    os.waitpid(worker.pid, os.WUNTRACED)
+
+
 def give_up(*_):
     raise TimeoutError("the worker is stuck")
 
 
 @contextlib.contextmanager
 def running(
-    projects, reserves=(), answer_within=600, stdout=subprocess.PIPE, stderr=subprocess.DEVNULL, options=()
+    projects, reserves=(), answer_within=600, stdout=subprocess.PIPE, stderr=subprocess.DEVNULL, options=(),
+    resend_every=2, off=(),
 ):
-    """Starts a round, and gives its worker and each judge's tablet."""
+    """Starts a round, and gives its worker and the tablet of each judge who isn't in `off`."""
+    _, max_files = resource.getrlimit(resource.RLIMIT_NOFILE)
+    resource.setrlimit(resource.RLIMIT_NOFILE, (max_files, max_files))
     judges = {judge for entry in projects for judge in entry["judges"]} | set(reserves)
     tablets = {judge: Tablet() for judge in sorted(judges)}
+    for judge in off:
+        tablets[judge].switch_off()
     round_file = {
         "answer_within_seconds": answer_within,
+        "resend_every_seconds": resend_every,
         "judges": [
             {"name": judge, "tablet": f"127.0.0.1:{tablet.getsockname()[1]}"}
             for judge, tablet in tablets.items()
@@ -80,7 +103,7 @@ def running(
     signal.alarm(2 * PATIENCE)
     worker = subprocess.Popen([os.environ["PROGRAM"], "round.json", *options], stdout=stdout, stderr=stderr)
     try:
-        yield worker, tablets
+        yield worker, {judge: tablet for judge, tablet in tablets.items() if judge not in off}
     finally:
         worker.kill()
         worker.wait()
