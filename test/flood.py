@@ -1,36 +1,13 @@
 #!/usr/bin/env python3
 """Checks that a tablet that never stops sending holds up no other tablet, cutoff or signal,
 and can't bury the log."""
-import contextlib
 import json
 import re
-import threading
 import time
 
-from tablets import final_reports, project, report, running
+from tablets import SLOW_MESSAGE, final_reports, flooding, project, report, running
 
 JUDGES = ["ann", "bo", "cy"]
-
-# The worker takes far longer to read this than a tablet takes to send it, so it's never caught up.
-SLOW_MESSAGE = json.dumps({"type": "ack", "project": ""} | {f"{n:x}": 0 for n in range(1000)}).encode()
-
-
-@contextlib.contextmanager
-def flooding(tablet, message):
-    is_over = threading.Event()
-
-    def flood():
-        with contextlib.suppress(ConnectionRefusedError):  # The worker has ended.
-            while not is_over.is_set():
-                tablet.send(message)
-
-    thread = threading.Thread(target=flood, daemon=True)
-    thread.start()
-    try:
-        yield
-    finally:
-        is_over.set()
-        thread.join()
 
 
 def test_flood():

@@ -3,11 +3,12 @@
 
 This needs real sockets, since the simulated network stamps a datagram only as it's read.
 """
+import contextlib
 import random
 import signal
 import time
 
-from tablets import final_reports, hold_up, project, report, running
+from tablets import SLOW_MESSAGE, crowd, final_reports, flooding, hold_up, project, report, running
 
 JUDGES = ["ann", "bo", "cy"]
 
@@ -48,15 +49,11 @@ def test_unread_scores_outlast_a_signal():
         assert worker.returncode == -signal.SIGTERM
 
 
-def test_drawn_round(seed):
-    """Scores come at random times around two cutoffs, and the worker is held up for a random part.
+def play_at_random(seed, draw, projects, unscored=(), flooders=(), **settings):
+    """Scores come at random times around the cutoffs, and the worker is held up for a random part.
 
     Each report has just the scores that were sent before its cutoff.
     """
-    draw = random.Random(seed)
-    judges = [f"judge{n}" for n in range(draw.choice([10, 100, 500]))]
-    cutoffs = [1, 2, 600]  # The last keeps the worker's ports from going to another script.
-    projects = [project(f"{n:03}", draw.sample(judges, 3), draw.choice(cutoffs)) for n in range(200)]
     steps = [(draw.uniform(0, 0.9), "hold")]
     if seed % 2:  # Otherwise it's still held up when the signal comes.
         steps.append((draw.uniform(1, 2.5), "resume"))
@@ -64,12 +61,15 @@ def test_drawn_round(seed):
         for rank, judge in enumerate(entry["judges"], 1):
             steps.append((draw.uniform(0, 2.5), (entry, (rank, judge, draw.randrange(100)))))
 
+    projects = sorted([*projects, *unscored], key=lambda entry: entry["name"])
     in_time, too_close = {entry["name"]: [] for entry in projects}, set()
     earliest_start = time.monotonic()
-    with running(projects) as (worker, tablets):
+    with running(projects, **settings) as (worker, tablets), contextlib.ExitStack() as floods:
         for tablet in tablets.values():
             tablet.await_assignment()
         latest_start = time.monotonic()
+        for judge in flooders:
+            floods.enter_context(flooding(tablets[judge], SLOW_MESSAGE))
 
         for at, step in sorted(steps, key=lambda each: each[0]):
             time.sleep(max(latest_start + at - time.monotonic(), 0))
@@ -96,7 +96,30 @@ def test_drawn_round(seed):
             assert got == report(name, status, sorted(scores)), (seed, got, scores)
 
 
+def test_drawn_round(seed):
+    draw = random.Random(seed)
+    judges = [f"judge{n}" for n in range(draw.choice([10, 100, 500]))]
+    cutoffs = [1, 2, 600]  # The last keeps the worker's ports from going to another script.
+    projects = [project(f"{n:03}", draw.sample(judges, 3), draw.choice(cutoffs)) for n in range(200)]
+    play_at_random(seed, draw, projects)
+
+
+def test_drawn_busy_round(seed):
+    """It makes no difference how much is unread, or what else the worker has to do."""
+    draw = random.Random(seed)
+    judges = [f"judge{n}" for n in range(draw.randrange(100, 900))]
+    count = len(judges) * draw.randrange(1, 6)
+    projects = [project(f"{n:04}", draw.sample(judges, 3), draw.uniform(0.5, 3)) for n in range(count)]
+    off, unheard = crowd("off", draw.choice([0, 300, 900]), 30, 600)
+    noisy, drowned = crowd("noisy", 3, 1, 600)
+    play_at_random(
+        seed, draw, projects, unheard + drowned, flooders=noisy[: draw.randrange(3)], off=off,
+        resend_every=draw.choice([0.1, 2]), options=draw.choice([[], ["--record", f"{seed}.rec"]]),
+    )
+
+
 test_unread_score_displaces_the_reserve()
 test_unread_scores_outlast_a_signal()
 for number in range(6):
     test_drawn_round(number)
+    test_drawn_busy_round(number)

@@ -6,8 +6,12 @@ import resource
 import signal
 import socket
 import subprocess
+import threading
 
 PATIENCE = 20  # seconds to wait for anything that should come at once
+
+# The worker takes far longer to read this than a tablet takes to send it, so it's never caught up.
+SLOW_MESSAGE = json.dumps({"type": "ack", "project": ""} | {f"{n:x}": 0 for n in range(1000)}).encode()
 
 
 def project(name, judges, cutoff):
@@ -51,6 +55,24 @@ class Tablet(socket.socket):
         while (message := json.loads(self.recv(65536)))["type"] != "receipt":
             pass
         return message["verdict"]
+
+
+@contextlib.contextmanager
+def flooding(tablet, message):
+    is_over = threading.Event()
+
+    def flood():
+        with contextlib.suppress(ConnectionRefusedError):  # The worker has ended.
+            while not is_over.is_set():
+                tablet.send(message)
+
+    thread = threading.Thread(target=flood, daemon=True)
+    thread.start()
+    try:
+        yield
+    finally:
+        is_over.set()
+        thread.join()
 
 
 def full_pipe():
