@@ -29,6 +29,11 @@ With `--record FILE`:
 18. A FILE that holds a different round, isn't a record, is damaged, is in use, has more extra time than `--extra-time` gives, or can't be read, created or written is refused and left as it was, and nothing is sent or reported. A last write that was cut short isn't damage.
 19. Extra time is on disk before anything is sent. However the worker stops, extra time that it has acted on is never lost or shortened in a later run on that record. `--extra-time` gives the total, so the same number again adds nothing.
 
+With or without a record:
+
+20. A score that reaches the worker's machine by its cutoff, and before any shutdown, is never treated as late, however many tablets are on or off and however long the worker is held up. Only the system may drop one.
+21. Tablets that flood the worker, or are off, can't keep it from passing a cutoff or stopping.
+
 ## Other rules
 The owner has decided these seven:
 - An overdue reserve gets a reserve too, unless the project already holds three scores. A new judge would rank below those three, so their score could never count.
@@ -41,14 +46,14 @@ The owner has decided these seven:
 
 The rest:
 - A score is any whole number that fits in 64 bits, since the spec gives no scale.
-- A reply counts from when it reaches the worker's machine, even if the worker is held up and reads it later. One at the very moment of a deadline is in time. The system holds a few hundred unread messages from each tablet, and any more are lost, as on the network.
+- A reply at the very moment of a deadline is in time. The system holds a few hundred unread messages from each tablet, and any more are lost, as on the network. A deadline stops waiting for a socket that gives 100 errors in a row.
 - A judge's time runs from when they're assigned, even if their tablet is off. Acknowledging doesn't extend it.
 - A reserve may also be one of another project's first three judges. There's no cap on a reserve's work, and an assignment that finished without their score still counts as part of it.
 - A judge who is first found overdue at or after the cutoff gets no reserve, unless a later run gives their project extra time before it's finished.
 - `--extra-time` is rounded to the nearest time that the round's clock can hold, other than 0. That's whole microseconds, up to about 36,000 years. The log gives the rounded number.
 - If no reserve is eligible, that's logged, and the project waits for the judges that it has.
 - A judge whose score was recorded gets `already_scored` for a repeat, even once the project is finished, and whether or not it was among the three.
-- A tablet isn't told when a project finishes without its score. It learns that from the `too_late` receipt, if the worker is still running.
+- A tablet isn't told when a project finishes without its score. It learns that from the `too_late` receipt, if the worker is still running. A reserve gets that receipt even before the cutoff, if the first three judges' scores were read first and closed the project.
 - Names are compared exactly, and a round file with an unknown judge or field is refused, so that a typo can't hide a conflict. A name has 1 to 5,000 bytes, so that each message fits in a datagram.
 - The refusal of a shared tablet names the first listed judge whose tablet an earlier judge has, after that earlier judge. Neither name is quoted there, though the log quotes a judge's name that isn't one plain word.
 - Without `--record`, nothing is saved, and a new run starts the round afresh. After a kill, the scores of unfinished projects are then only in the log.

@@ -77,11 +77,13 @@ It listens for UDP datagrams, each of which is one JSON object. It replies from 
 
 A message that can't be read gets no reply, and the first 10 from each tablet are logged. At the 11th, the log says `further unreadable messages from the tablet of ann will only be counted`. When the round ends, also by a signal, it says `ignored 490 more from the tablet of ann` if that tablet sent 500. These lines are in the round file's order of judges, just before the count of closed and incomplete projects. The tablet's readable messages are still handled.
 
+A score counts from when it reaches the worker's machine. Before the worker passes a deadline or stops, it reads all that had arrived from every tablet, however long it has been held up.
+
 A judge is known only by their tablet's address, and nothing is encrypted, so use a network that you trust.
 
 ## What's proved
 
-The rules below are about the replies that the worker has read. A reply that arrives before a cutoff or a shutdown should always count, but it isn't proved that the worker reads it in time. It can miss one when hundreds of other tablets are off (see the bug in [REVIEWS.md](REVIEWS.md)).
+The rules below are about the replies that the worker has read. That it reads every reply that arrived before a cutoff or a shutdown also depends on how sockets behave, which is only tested.
 
 The proofs also don't show that the worker never panics, or that its tasks do their work, or do it on time.
 
@@ -126,7 +128,7 @@ These hold for the worker's tasks:
 - A link sends an assignment only after the round has said that it's needed, which it never says for a judge who has a conflict.
 - Every score or acknowledgment that has been decoded goes to the round unchanged, as from the judge whose tablet the link was given. A score goes with the time worked out for its own datagram's arrival, and its receipt has the round's verdict.
 - Each message that can't be decoded is counted once, against its own tablet. A tablet's first 11 add one line each to the log's queue, and later ones add none. A message that can be decoded adds a line just if it's a score that was recorded. Adding a line never drops or changes one that's waiting (src/logbook.stet).
-- Deadlines are checked, and a signal shuts the round down, only at a time read from the clock, and only after a wait for unread replies. That wait isn't proved to get them all.
+- Deadlines are checked, and a signal shuts the round down, only at a time read from the clock, and only once every link that's being waited for has said that it has read up to that time (src/inbox.stet). While it listens, a link says so only after handling a message that arrived then, or after trying its socket since then and getting no message.
 - The judging never uses the calls that always block on a full log or output. The log's own task may, if it can't open standard error. The other calls can still block on a terminal that the worker can't open for itself (NOTES.md, rule 8).
 
 ## What's only tested
@@ -134,7 +136,8 @@ These hold for the worker's tasks:
 - Parsing the round file and its addresses, which files are refused, and what a refusal says. Those rules are checked at each start.
 - Reading `--extra-time` and passing it on, and that each saved change is replayed with the extra time that it was made with.
 - Encoding, sending and resending messages, and knowing which tablet a reply is from.
-- Working out when a reply arrived, and waiting for unread replies, which has the bug named above.
+- Working out when a reply arrived.
+- That every listening link is waited for, that a socket gives its messages in order of arrival, and that a link gets no message only when none can be read.
 - Waking the timekeeper on time, and waking a link, the printer or the record's task when there's work for it.
 - Choosing the least busy reserve.
 - That the next run has what was saved: queuing reserves and finishes to be saved, the record's format, reading it back and replaying all of it.
@@ -143,6 +146,6 @@ These hold for the worker's tasks:
 - Printing each report that the round hands out, signals and exit codes.
 - That lines stay whole when the reports and the log go to the same place.
 - What the log says, including each reserve and the totals of unreadable messages at the end, and that its waiting lines are all written.
-- That the judging goes on while nobody reads the log or the reports, or a tablet floods it.
+- That the judging goes on while nobody reads the log or the reports, or tablets flood it or are off.
 
-The tests compare whole rounds, their logs and the refusal of shared tablets with slow models, play many tablets at once on a simulated network that loses, repeats and reorders messages, and race scores with a signal. With a record, they compare rounds that are stopped, carried on and given extra time with the slow model, and kill the worker, cut its power and fail or slow its disk while tablets reply. Scripts run the built worker with real sockets, on 3,000 projects, with unread and full pipes, with a tablet that floods it, paused at random times, and killed again and again with a record.
+The tests compare whole rounds, their logs and the refusal of shared tablets with slow models, play many tablets at once on a simulated network that loses, repeats and reorders messages, and race scores with a signal. With a record, they compare rounds that are stopped, carried on and given extra time with the slow model, and kill the worker, cut its power and fail or slow its disk while tablets reply. Scripts run the built worker with real sockets, on 3,000 projects, with unread and full pipes, with a tablet that floods it, paused at random times with hundreds of tablets on or off, and killed again and again with a record.

@@ -13,7 +13,6 @@ pub shared port Desk = Ledger {
   next_deadline,
   shut_down,
   take_report,
-  has_record,
   take_unsaved,
   mark_saved,
   stop_saving,
@@ -33,18 +32,6 @@ pub fn assigned_to(judge: Str) -> tasks.Notify { assigned.derive_from_text(judge
 
 // This is woken when a receipt that's held for the judge may be able to go out.
 pub fn receipts_for(judge: Str) -> tasks.Notify { receipted.derive_from_text(judge) }
-
-// When the replies that the links have lately read arrived, which shows whether they're behind.
-pub type Arrivals { earliest: Duration? = none }
-
-pub fn Arrivals.new() -> Arrivals { Arrivals {} }
-
-fn Arrivals.note(edit self, arrived: Duration) { @earliest = min(arrived, @earliest else arrived) }
-
-// Returns the earliest time that has been noted since the last call.
-fn Arrivals.take_earliest(edit self) -> Duration? { @earliest.take() }
-
-pub shared port Inbox = Arrivals { note, take_earliest }
 
 // Times come from the steady clock, so setting the machine's date moves no deadline.
 pub type RoundClock { started: MonotonicTime, time_then: Duration }

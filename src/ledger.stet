@@ -38,7 +38,7 @@ pub fn Ledger.new(take live: Round, has_record: Bool) -> Ledger {
   Ledger { live, saved }
 }
 
-pub fn Ledger.has_record(self) -> Bool { @saved is not none }
+fn Ledger.has_record(self) -> Bool { @saved is not none }
 
 pub fn Ledger.take_assignment(edit self, judge: Str) -> Text? {
   claim Round.take_assignment(_, judge) returned result

@@ -5,7 +5,8 @@ import json { Json }
 import net
 import sockets { Datagrams }
 import tasks
-import ./desk { Desk, Inbox, RoundClock }
+import ./desk { Desk, RoundClock }
+import ./inbox { Inbox }
 import ./ledger { Receipt }
 import ./logbook { Logbook }
 import ./plan { Tablet }
@@ -14,6 +15,13 @@ const max_datagram_bytes = 65_536
 
 // A reserve may get hundreds of assignments at once, which would overflow a tablet's buffer.
 const pause_between_sends = 1ms
+
+// With this time limit, a socket is read but not waited for. With 0s it wouldn't be read at all.
+const no_wait = 1us
+
+// A socket holds one error at a time, ahead of its messages. If it gives this many in a row, the
+// system isn't letting it be read, and no deadline waits for it.
+const max_errors_in_a_row = 100
 
 type ToTablet = assignment(Assignment) | receipt(Receipt)
 data Assignment { project: Text, judge: Text }
@@ -32,11 +40,9 @@ pub fn serve(tablet: Tablet, clock: RoundClock, resend_every: Duration) {
   claim before Desk.record_score(_, judge, _, _) { judge == tablet.judge }
   claim before Desk.acknowledge(_, judge) { judge == tablet.judge }
 
-  // With a record, the only receipts that go out are those that the desk has released.
+  // The only receipts that go out are those that the desk has released.
   claim before Link.send(_, message) {
-    if message is :receipt(receipt) {
-      Desk.has_record returned false or Desk.take_receipt(_) returned some(receipt)
-    }
+    if message is :receipt(receipt) { Desk.take_receipt(_) returned some(receipt) }
   }
 
   socket = open_socket(tablet, resend_every) else return
@@ -44,7 +50,17 @@ pub fn serve(tablet: Tablet, clock: RoundClock, resend_every: Duration) {
   // A system that can't stamp a reply with its arrival leaves it to count from when it's read.
   _ = Datagrams.set_option(socket, :timestamps, :on)
   link = Link { judge: tablet.judge, socket, clock, resend_every }
-  tasks.all(() => link.send_assignments(), () => link.receive_replies(), () => link.send_receipts())
+
+  // The tablet can't have replied yet, since it learns where to from its first assignment.
+  inbox.mark_read(tablet.judge, clock.now())
+  tasks.all(
+    () => link.send_assignments(),
+    () => {
+      link.receive_replies()
+      inbox.leave(tablet.judge)
+    },
+    () => link.send_receipts(),
+  )
 }
 
 // A tablet's name may not resolve until it joins the network, so this tries until it's canceled.
@@ -118,24 +134,58 @@ fn Link.receive_replies(self) {
   claim Logbook.add.calls.size
     <= Desk.record_score.calls.count(call => call.result is :recorded) + 1
 
+  // It has read up to a time only if it has handled a message that arrived then, or if it went to
+  // the socket after that time and got none.
+  claim before inbox.mark_read(judge, time) {
+    judge == @judge and last Datagrams.receive returned outcome and match outcome {
+      :ok(received) => RoundClock.arrival_of(_, received) returned time
+        and last Link.handle_reply(_, _, time) returned _
+      :timed_out | :failed(_) => last RoundClock.now returned time
+        and after RoundClock.now returned _ { Datagrams.receive called }
+      :canceled | :malformed => false
+    }
+  }
+
+  // Every deadline waits for this task, so it mustn't wait for room to send.
+  claim never uses Udp.write
+
+  var errors_in_a_row = 0
+
   // Yielding lets deadlines and other tablets have a turn, however fast this one sends.
   while tasks.yield_now() {
     var datagram = List<u8>()
-    match Datagrams.receive(@socket, edit datagram, max_datagram_bytes) {
+    began = @clock.now()
+    is_behind = Inbox.is_behind(@judge)
+    outcome = @receive(edit datagram, is_behind)
+    errors_in_a_row = if is_behind and outcome is :failed(_) { errors_in_a_row + 1 } else { 0 }
+    match outcome {
       :ok(received) => {
         arrived = @clock.arrival_of(received)
-        Inbox.note(arrived)
         @handle_reply(datagram, arrived)
+        inbox.mark_read(@judge, arrived)  // A socket gives its messages in order of arrival.
       }
-      :canceled | :timed_out => return
+      :timed_out => inbox.mark_read(@judge, began)
+      :canceled => {}
       :failed(:closed) | :malformed => {
         // The rest of the round goes on, and reserves take over this judge's projects.
         logbook.line("can't hear the tablet of {@judge} any more: its socket has failed")
         return
       }
-      :failed(_) => {}  // An earlier message wasn't delivered, as when the tablet is off.
+      // An earlier message wasn't delivered, as when the tablet is off.
+      :failed(_) => if errors_in_a_row >= max_errors_in_a_row { inbox.mark_read(@judge, began) }
     }
   }
+}
+
+// A link that's behind asks the socket itself, and times out if that's empty. Being left asleep
+// shows nothing, since the runtime wakes only so many sockets' tasks in each turn.
+fn Link.receive(self, edit datagram: List<u8>, is_behind: Bool) -> Datagrams.receive {
+  tasks.limit_waits(if is_behind { no_wait } else { forever }, () => {
+    tasks.cancel_on_wake(
+      inbox.asked,
+      () => Datagrams.receive(@socket, edit datagram, max_datagram_bytes),
+    )
+  })
 }
 
 fn Link.handle_reply(self, datagram: [u8], arrived: Duration) {
@@ -176,14 +226,6 @@ fn Link.handle_score(self, score: Score, arrived: Duration) {
   }
 
   // A receipt tells the judge what really became of it.
-  claim before Link.send(_, message) {
-    message is :receipt(receipt)
-      and receipt.project == score.project
-      and receipt.judge == @judge
-      and last Desk.record_score returned answer
-      and answer == receipt.verdict
-  }
-
   claim before Desk.hold_receipt(receipt) {
     receipt.project == score.project
       and receipt.judge == @judge
@@ -197,19 +239,13 @@ fn Link.handle_score(self, score: Score, arrived: Duration) {
     logbook.line("{score.project}: {@judge} scored {score.points}")
   }
 
-  // Waiting for the disk here would leave this tablet's later replies unread.
-  receipt = Receipt { project: score.project, judge: @judge, verdict }
-  if Desk.has_record() {
-    Desk.hold_receipt(receipt)
-    desk.receipts_for(@judge).wake_all()
-  } else {
-    @send_receipt(receipt)
-  }
+  Desk.hold_receipt(Receipt { project: score.project, judge: @judge, verdict })
+  desk.receipts_for(@judge).wake_all()
 }
 
-// Sends each held receipt once the record bears it out.
+// Sends each held receipt, once any record bears it out.
 fn Link.send_receipts(self) {
-  while Desk.has_record() {
+  loop {
     while Desk.take_receipt(@judge) is some(receipt) { @send_receipt(receipt) }
     if tasks.is_canceled() { return }
     _ = desk.receipts_for(@judge).wait()

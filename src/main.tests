@@ -1,4 +1,6 @@
 // These tests run the real main on a simulated machine.
+import net
+import sockets { Datagrams }
 import tasks
 import unix
 import server/scenarios {
@@ -249,6 +251,28 @@ test "a socket that fails doesn't end the round" with scenarios {
     expect outcome.stderr.contains("its socket has failed")
     expect outcome.exit_code == 1 and outcome.stdout == report("incomplete", [])
   })
+}
+
+type FailingSockets {}
+
+FailingSockets is Datagrams {
+  forward open, set_option, get_option, bind, connect, listen, accept, local_address, accept_sender
+  forward set_permissions, join_multicast, leave_multicast, send, send_path, reply_from
+  forward receive_local
+
+  fn receive(self, _socket: net.Socket, edit _into: List<u8>, _limit: Int) -> Datagrams.receive {
+    if tasks.deadline_left() > 1s { _ = tasks.sleep(1s) }  // Otherwise no time would ever pass.
+    :failed(:other)
+  }
+}
+
+test "sockets that give nothing but errors don't hold up a cutoff" with scenarios {
+  scenarios.run(
+    () => with Datagrams = FailingSockets {} { main() },
+    autostart: false,
+    files: [("round.json", round_file)],
+    () => { expect start_round().wait_for_exit(181s) == 1 },
+  )
 }
 
 test "a tablet is still heard after the network reports an error, or without stamps"

@@ -3,7 +3,8 @@
 import io
 import json
 import tasks
-import ./desk { Arrivals, Desk, Inbox, RoundClock }
+import ./desk { Desk, RoundClock }
+import ./inbox { Inbox }
 import ./ledger { Ledger }
 import ./link
 import ./logbook
@@ -49,15 +50,21 @@ pub fn run(round_plan: Plan, edit this_run: Run) -> Outcome {
 
 // A cancel reaches only the timekeeper, which then shuts the round down.
 fn judge_projects(round_plan: Plan, edit this_run: Run) -> Outcome {
-  // The round acts on a time from the clock, and only after waiting for the replies up to then.
-  claim before Desk.advance(now) { RoundClock.now returned now and catch_up(now) returned true }
-  claim before Desk.shut_down(now) { RoundClock.now returned now and catch_up(now) returned _ }
+  // The round acts on a time from the clock, and only once every link has read up to then.
+  claim before Desk.advance(now) {
+    RoundClock.now returned now and inbox.catch_up(now) returned true
+  }
+
+  claim before Desk.shut_down(now) {
+    RoundClock.now returned now and inbox.catch_up(now) returned true
+  }
 
   // A change counts as saved only once the record has synced it.
   claim before Desk.mark_saved(changes) { last Record.save(_, changes, _) returned _ }
 
   clock = this_run.clock
-  with Desk = Ledger.new(this_run.round, this_run.record is not none), Inbox = Arrivals.new() {
+  with Desk = Ledger.new(this_run.round, this_run.record is not none),
+      Inbox = inbox.Progress.new() {
     (has_saved, outcome) = tasks.all(
       () => {
         edit file = this_run.record else return true
@@ -91,28 +98,16 @@ fn keep_time(clock: RoundClock) {
   while Desk.next_deadline() is some(deadline) {
     if tasks.sleep(sleep_time(deadline - clock.now())) is not :woke { return }
     now = clock.now()
-    if not catch_up(now) { return }
+    if not inbox.catch_up(now) { return }
     for handover in Desk.advance(now) { announce(handover) }
     desk.changed.wake_all()
   }
 }
 
 fn shut_down(now: Duration) {
-  _ = catch_up(now)
+  if not inbox.catch_up(now) { panic("shutting down is never canceled") }
   Desk.shut_down(now)
   desk.changed.wake_all()
-}
-
-// Waits until the links have read every reply that had arrived by `time`, or returns false if the
-// task is canceled. A link reads in order of arrival, so they have caught up once a turn goes by in
-// which none reads anything that old. A flood of newer messages can't put that off.
-fn catch_up(time: Duration) -> Bool {
-  loop {
-    // The first sleep wakes each link that has a reply waiting, and the second lets them all run.
-    if tasks.sleep(1ms) is not :woke or tasks.sleep(0s) is not :woke { return false }
-    earliest = Inbox.take_earliest() else return true
-    if earliest > time { return true }
-  }
 }
 
 // A reply at the deadline itself is in time, so the timekeeper wakes just after it.
