@@ -46,3 +46,13 @@ fn arrival_after(pauses: [Duration]) -> Duration {
 test "a pause just after the date is read doesn't make a reply late" {
   expect arrival_after([0s, 2s]) == 1m
 }
+
+type Pause = Duration where 0s <= it <= 24h
+
+test "no pauses, wherever they fall, make a reply later than it was" (pauses: [Pause; 8]) {
+  expect arrival_after(pauses) <= 1m
+}
+
+test "one pause, wherever it falls, doesn't move a reply either way" (pause: Pause) {
+  expect arrival_after(List.filled(each(0..8), 0s) + [pause]) == 1m
+}
