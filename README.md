@@ -136,7 +136,7 @@ These hold for the worker's tasks:
 - Parsing the round file and its addresses, which files are refused, and what a refusal says. Those rules are checked at each start.
 - Reading `--extra-time` and passing it on, and that each saved change is replayed with the extra time that it was made with.
 - Encoding, sending and resending messages, and knowing which tablet a reply is from.
-- Working out when a reply arrived.
+- Working out when a reply arrived, even if the worker is paused as it does so.
 - That every listening link is waited for, that a socket gives its messages in order of arrival, and that a link gets no message only when none can be read.
 - Waking the timekeeper on time, and waking a link, the printer or the record's task when there's work for it.
 - Choosing the least busy reserve.

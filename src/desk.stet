@@ -43,9 +43,15 @@ pub fn RoundClock.new(time: Duration) -> RoundClock {
 
 pub fn RoundClock.now(self) -> Duration { @time_then + (Clock.monotonic() - @started) }
 
+// A pause can only make an estimate too early, so the later of two counts.
+pub fn RoundClock.arrival_of(self, received: sockets.Received) -> Duration {
+  stamp = received.time else return @now()
+  max(@estimate_time_of(stamp), @estimate_time_of(stamp))
+}
+
 // The system stamps a datagram with the date, so only its age is used. That would be negative if
 // the date had been set back since.
-pub fn RoundClock.arrival_of(self, received: sockets.Received) -> Duration {
-  age = if received.time is some(stamp) { max(Clock.now() - stamp, 0s) } else { 0s }
-  @now() - age
+fn RoundClock.estimate_time_of(self, stamp: Moment) -> Duration {
+  now = @now()  // This comes first, or a pause between the two clocks would make the reply late.
+  now - max(Clock.now() - stamp, 0s)
 }
