@@ -685,3 +685,41 @@ test "however the worker stops, the next run has the extra time that it acted on
     expect is_closed or second.exit_code() == 1
   })
 }
+
+const one_project = `
+  {"answer_within_seconds": 7200, "resend_every_seconds": 0.1,
+   "judges": [{"name": "ann", "tablet": "127.0.0.1:7001"}, {"name": "bo", "tablet": "127.0.0.1:7002"},
+              {"name": "cy", "tablet": "127.0.0.1:7003"}, {"name": "ray", "tablet": "127.0.0.1:7004"}],
+   "reserves": ["ray"],
+   "projects": [{"name": "volcano", "judges": ["ann", "bo", "cy"], "conflicts": [], "cutoff_seconds": 0.8}]}
+  `
+
+const one_score: List<Text> = [
+  `collect record 1: 119 c7355af3 {"fingerprint":"cc4184e74ad98e886d739b37b0cd787a27e02e069214022f8620dd7dbfb9329d","date":"2099-01-06T09:00:00.000001Z"}`,
+  `121 b71c484d {"date":"2099-01-06T09:00:00.100001Z","time":0.1,"changes":[{"at":0.1,"project":"volcano","event":{"scored":["bo",80]}}]}`,
+]
+
+const dropped_line = "the record's end was unreadable, and may have held scores; bytes dropped: "
+
+test "zeros that are dropped from a record's end are logged, unless it's refused" with scenarios {
+  with_files(one_project, () => {
+    write_file("round.rec", concat([one_score.join("\n"), "\n", List.filled(385, u8(0))]))
+    write_file("other.json", one_project.replace("0.8", "0.9"))
+    expect_refused("other.json", "round.rec", "is the record of a different round")
+
+    outcome = run_command(recorded)
+    expect outcome.exit_code == 1 and outcome.stdout == report("incomplete", [(2, "bo", 80)])
+    expect outcome.stderr.starts_with("{dropped_line}385\ncarrying on the round; scores saved: 1\n")
+  })
+}
+
+test "dropped bytes are logged even if a new round then starts" with scenarios {
+  with_files(one_project, () => {
+    write_file("round.rec", `collect record 1: 119 c7355af3 {"fingerprint":"`)
+    expect run_command(recorded) == CommandResult {
+      exit_code: 1,
+      stdout: report("incomplete", []),
+      stderr: "{dropped_line}47\n0 closed, 1 incomplete\n",
+    }
+  })
+}
