@@ -723,3 +723,34 @@ test "dropped bytes are logged even if a new round then starts" with scenarios {
     }
   })
 }
+
+type Position = Int where 0 <= it <= first_version.size
+type Zeros = Int where 0 <= it <= 400
+
+test "however a record's end is lost, a run that goes on logs just the bytes that it dropped" (
+  kept: Position,
+  zeros: Zeros,
+) with scenarios {
+  with_files(two_projects, () => {
+    last_line_start = (first_version[..kept].find_last('\n') else -1) + 1
+    before = first_version[..each(kept, last_line_start)] + List.filled(each(0, zeros), u8(0))
+    write_file("round.rec", before)
+    outcome = run_command(recorded)
+
+    // Whole lines that the file no longer begins with are dropped, and so is any part of one.
+    after = saved_bytes()
+    var intact = 0
+    for at, byte in before {
+      if after.get(at) != byte { break }
+      if byte == '\n' { intact = at + 1 }
+    }
+
+    if outcome.exit_code == 2 {
+      expect after == before and not outcome.stderr.contains("dropped")
+    } else if intact == before.size {
+      expect not outcome.stderr.contains("dropped")
+    } else {
+      expect outcome.stderr.starts_with("{dropped_line}{before.size - intact}\n")
+    }
+  })
+}
