@@ -29,10 +29,11 @@ With `--record FILE`:
 18. A FILE that holds a different round, isn't a record, is damaged, is in use, has more extra time than `--extra-time` gives, or can't be read, created or written is refused and left as it was, and nothing is sent or reported. A last write that was cut short isn't damage.
 19. Extra time is on disk before anything is sent. However the worker stops, extra time that it has acted on is never lost or shortened in a later run on that record. `--extra-time` gives the total, so the same number again adds nothing.
 
-With or without a record:
+In any run:
 
 20. A score that reaches the worker's machine by its cutoff, and before any shutdown, is never treated as late, however many tablets are on or off and however long the worker is held up. Only the system may drop one.
 21. Tablets that flood the worker, or are off, can't keep it from passing a cutoff or stopping.
+22. No run goes on from a record that it shortened without saying so.
 
 ## Other rules
 The owner has decided these seven:
@@ -68,8 +69,9 @@ With `--record FILE`:
 - If a project's finish at its cutoff can't be saved, it's reported as incomplete, even with three scores.
 - Exit code 4 wins over 3, and over a signal.
 - If the date was changed during the round, the saved dates disagree about how long the worker was down. The shortest time that isn't negative counts, since a cutoff can't be undone.
-- A last write that's all there but has been changed is damage too, unless it has the zero bytes that a power cut leaves. A record that has lost its end looks just like an earlier one, so it's carried on from there.
+- A last write that's all there but has been changed is damage too, unless it has the zero bytes that a power cut leaves.
 - Extra time is saved, logged and compared even if every project has finished.
+- Dropped bytes are logged once the run's first write is on disk, since until then FILE may yet be refused. A kill just before that loses the line. So does a kill while nobody reads the log, since the judging doesn't wait for it (rule 8).
 - If the very first write was cut short, a new round starts.
 - If the disk fails just after a cut-short write has been dropped, the worker tries to put that back before it refuses FILE. If that fails too, FILE has lost only those bytes.
 - FILE may be a symbolic link. If its target has to be created, though, the target's folder isn't synced, so a power cut soon after could lose the new record.

@@ -38,6 +38,12 @@ Between runs, the round file may change its layout, its `tablet` addresses and `
 
 A record is refused, and left as it was, if it holds a different round, isn't a record, is damaged, is in use by another worker, has more extra time than the option gives, or can't be read, created or written. No folder is created for it. A last write that was cut short isn't damage, and is dropped. The record is text, with a checksum on each line (src/journal.stet), so don't edit it.
 
+Zeros over a record's last lines can look just like a write that was cut short. So a run that drops any bytes says how many, even if a new round then starts:
+
+    the record's end was unreadable, and may have held scores; bytes dropped: 385
+
+A record that was cut exactly between two writes can't be noticed. It looks like an earlier one, and is carried on from there with no warning.
+
 ## Giving the judges extra time
 
     tmp/main example/round.json --record round.rec --extra-time 1200
@@ -141,7 +147,7 @@ These hold for the worker's tasks:
 - Waking the timekeeper on time, and waking a link, the printer or the record's task when there's work for it.
 - Choosing the least busy reserve.
 - That the next run has what was saved: queuing reserves and finishes to be saved, the record's format, reading it back and replaying all of it.
-- Telling damage from a write that was cut short, telling one round from another, the lock, and leaving a refused record as it was.
+- Telling damage from a write that was cut short, logging the bytes that are dropped, telling one round from another, the lock, and leaving a refused record as it was.
 - The time at which the clock resumes, the time that judges are given after a restart, and the order of the first reports.
 - Printing each report that the round hands out, signals and exit codes.
 - That lines stay whole when the reports and the log go to the same place.

@@ -129,14 +129,21 @@ fn start_or_carry_on(path: Path, round_plan: Plan, extra_time: Duration?) -> Run
     Entry { date, time, extra_time, changes }.encode(edit checksum)
   }
 
+  dropped = contents[found.size..]
   write_at_end(edit file, found.size, first_write) catch e {
     if not existed and contents.is_empty() {
       io.remove(path) catch _ {}
     } else {
-      put_back(edit file, found.size, contents[found.size..]) catch _ {}
+      put_back(edit file, found.size, dropped) catch _ {}
     }
 
     fail e
+  }
+
+  if not dropped.is_empty() {
+    logbook.line(
+      "the record's end was unreadable, and may have held scores; bytes dropped: {dropped.size}"
+    )
   }
 
   if found.start is not none {

@@ -278,11 +278,14 @@ test "a last write that was cut short is dropped, and later runs can read what f
   with_volcano(() => {
     save_two_scores()
     whole = saved_bytes()
-    write_file("round.rec", whole[..whole.size - each(1, 40)])
+    torn = whole[..whole.size - each(1, 40)]
+    (_, some(last_write)) = torn.cut_last('\n') else panic("there are earlier writes")
+    write_file("round.rec", torn)
     second = start_command(recorded)
     accept("cy")
     expect score("cy", 75) == "recorded"
-    expect second.stderr().starts_with("carrying on the round; scores saved: 1\n")
+    expect second.stderr().lines()[..2]
+      == ["{dropped_line}{last_write.size}", "carrying on the round; scores saved: 1"]
     kill(second)
     expect run_command(recorded).stdout == report("incomplete", [(2, "bo", 80), (3, "cy", 75)])
   })
