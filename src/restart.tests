@@ -1,0 +1,67 @@
+// These tests run the real main on a simulated machine, and read what it says that a restart cost.
+import server/scenarios { run_command, write_file }
+import ./main
+import ./scene { report }
+
+const recorded = "round.json --record round.rec"
+
+// Each project has a name and a cutoff, and is judged by ann, bo and cy.
+fn with_projects(answer_within: Duration, projects: [(Text, Duration)], story: fn()) {
+  entries = projects.map(((name, cutoff)) => """
+    \{"name": "{name}", "judges": ["ann", "bo", "cy"], "conflicts": [],
+     "cutoff_seconds": {cutoff.float_seconds()}}
+    """)
+
+  round_file = """
+    \{"answer_within_seconds": {answer_within.seconds()}, "reserves": ["ray"],
+     "judges": [\{"name": "ann", "tablet": "127.0.0.1:7001"}, \{"name": "bo", "tablet": "127.0.0.1:7002"},
+                \{"name": "cy", "tablet": "127.0.0.1:7003"}, \{"name": "ray", "tablet": "127.0.0.1:7005"}],
+     "resend_every_seconds": 20, "projects": [{entries.join(",")}]}
+    """
+
+  scenarios.run(main.main, autostart: false, files: [("round.json", round_file)], story)
+}
+
+const an_hour_in: List<Text> = [
+  `collect record 1: 119 bf05afac {"fingerprint":"8eac5b9742b737735e622c27ae2a1eb364454ed16bda51c3f3b3a875c60d983c","date":"2099-01-06T09:00:00.000001Z"}`,
+  `127 4739add4 {"date":"2099-01-06T10:00:00.700001Z","time":3600.7,"changes":[{"at":3600.7,"project":"volcano","event":{"scored":["bo",80]}}]}`,
+]
+
+test "a restart logs where the clock resumes, rounded down" with scenarios {
+  with_projects(2h, [("volcano", 3601.5s)], () => {
+    write_file("round.rec", an_hour_in.join("\n") + "\n")
+    outcome = run_command(recorded)
+    expect outcome.exit_code == 1 and outcome.stdout == report("incomplete", [(2, "bo", 80)])
+    expect outcome.stderr.lines() == [
+      "carrying on the round; scores saved: 1",
+      "the round's clock resumes at second 3600",
+      "0 closed, 1 incomplete",
+    ]
+  })
+}
+
+// Magnets has closed early, and volcano has three scores, one of them a reserve's.
+const years_ago: List<Text> = [
+  `collect record 1: 119 e6a98d48 {"fingerprint":"f5188bbd79d747a4303a00a4e32f64fad72489676cfe49032e30171294c253e7","date":"2020-01-06T09:00:00.000001Z"}`,
+  `350 1bd666aa {"date":"2020-01-06T09:00:01.000001Z","time":1,"changes":[{"at":1,"project":"magnets","event":{"scored":["ann",70]}},{"at":1,"project":"magnets","event":{"scored":["bo",71]}},{"at":1,"project":"magnets","event":{"scored":["cy",72]}},{"at":1,"project":"volcano","event":{"scored":["bo",80]}},{"at":1,"project":"volcano","event":{"scored":["cy",70]}}]}`,
+  `132 a8ee12d3 {"date":"2020-01-06T09:00:10.001001Z","time":10.001,"changes":[{"at":10.001,"project":"volcano","event":{"overdue":["ann","ray"]}}]}`,
+  `128 ccfda133 {"date":"2020-01-06T09:00:10.002001Z","time":10.002,"changes":[{"at":10.002,"project":"volcano","event":{"scored":["ray",60]}}]}`,
+]
+
+fn with_old_round(story: fn()) {
+  names = List.filled_by(12, number => "p{number}")
+  with_projects(10s, (["magnets", "volcano"] + names).map(name => (copy name, 1m)), () => {
+    write_file("round.rec", years_ago.join("\n") + "\n")
+    story()
+  })
+}
+
+test "a restart counts the projects that it finishes, whether closed or incomplete" with scenarios {
+  with_old_round(() => {
+    outcome = run_command(recorded)
+    expect outcome.exit_code == 1 and outcome.stdout.lines().size == 14
+    expect outcome.stdout.contains(report("closed", [(2, "bo", 80), (3, "cy", 70), (4, "ray", 60)]))
+    expect outcome.stderr.lines()[2..]
+      == ["projects whose cutoffs passed while the worker was down: 13", "2 closed, 12 incomplete"]
+  })
+}
