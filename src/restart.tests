@@ -1,7 +1,7 @@
 // These tests run the real main on a simulated machine, and read what it says that a restart cost.
-import server/scenarios { run_command, write_file }
+import server/scenarios { run_command, start_command, wait, write_file }
 import ./main
-import ./scene { report }
+import ./scene { next_message, report, score }
 
 const recorded = "round.json --record round.rec"
 
@@ -63,5 +63,74 @@ test "a restart counts the projects that it finishes, whether closed or incomple
     expect outcome.stdout.contains(report("closed", [(2, "bo", 80), (3, "cy", 70), (4, "ray", 60)]))
     expect outcome.stderr.lines()[2..]
       == ["projects whose cutoffs passed while the worker was down: 13", "2 closed, 12 incomplete"]
+  })
+}
+
+// The first run closes magnets early, and gives volcano three scores, one of them a reserve's.
+fn play_first_run() {
+  first = scene.start_round(recorded)
+  wait(2s)
+  for judge in ["ann", "bo", "cy", "ray"] {
+    while next_message(judge, 10ms) != "" {}
+    if judge != "ray" { expect score(judge, 5, "magnets") == "recorded" }
+    if judge != "ann" { expect score(judge, 5, "volcano") == "recorded" }
+  }
+
+  first.signal(:kill)
+}
+
+type Minutes = Int where 1 <= it <= 6
+type Downtime = Int where 1 <= it <= 3
+
+// A run begins just after a whole minute. Cutoffs are at half past, which only a long run reaches.
+data Restart { downtime: Downtime, extra_time: Minutes?, is_long: Bool, is_killed: Bool }
+
+test "over any series of restarts, each log begins with just what that restart cost" (
+  cutoffs: [Minutes; 3],
+  restarts: [Restart; 4],
+) with scenarios {
+  names: List<Text> = ["volcano", "lemons", "mold"]
+  projects = List.filled_by(3, at => (copy names[at], 1m * cutoffs[at] + 30s))
+  with_projects(1s, projects + [("magnets", 30s)], () => {
+    started = Clock.monotonic()
+    play_first_run()
+
+    var minute = 0, extra_minutes = 0, open = cutoffs.map(cutoff => cutoff)
+    for restart in restarts {
+      minute += restart.downtime
+      wait(1m * minute + 700ms - (Clock.monotonic() - started))
+      option = if restart.extra_time is some(minutes) { "--extra-time {60 * minutes}" } else { "" }
+      process = start_command("{recorded} {option}")
+      if process.wait_for_exit(if restart.is_long { 35s } else { 5s }) is none {
+        process.signal(if restart.is_killed { :kill } else { :term })
+      }
+
+      total = restart.extra_time else extra_minutes
+      if total < extra_minutes {
+        expect process.stderr() == "collect: round.rec already has more extra time\n"
+        continue
+      }
+
+      var expected: List<Text> = [
+        "carrying on the round; scores saved: 6",
+        "the round's clock resumes at second {60 * minute}",
+      ]
+
+      passed = open.count(cutoff => cutoff + total < minute)
+      if passed > 0 {
+        expected.push("projects whose cutoffs passed while the worker was down: {passed}")
+      }
+
+      if total > 0 { expected.push("extra time in seconds: {60 * total}") }
+
+      log = process.stderr().lines().map(line => copy line)
+      expect log.first_items(expected.size) == expected
+      expect log[expected.size..].all(
+        line => line.contains("overdue") or line.ends_with("incomplete")
+      )
+
+      extra_minutes = total
+      open.retain(cutoff => cutoff + total >= minute + if restart.is_long { 1 } else { 0 })
+    }
   })
 }
