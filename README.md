@@ -30,7 +30,8 @@ If the record is missing or empty, this starts a new round and saves it there. T
 After a crash or a stop, run the same command again. It logs `carrying on the round; scores saved: 57`, and then:
 
 - It first prints the reports of all finished projects, in the round file's order, and then the others as they finish. So each run reports every project once, and its exit code and final count cover the whole round.
-- The round's clock has kept running, by the machine's date, so some cutoffs may have passed. If the date was set back, it resumes no earlier than anything saved.
+- The round's clock has kept running, by the machine's date, so some cutoffs may have passed. If the date was set back, it resumes no earlier than anything saved. The log gives the time, rounded down, as in `the round's clock resumes at second 3600`.
+- If that finishes any open projects, allowing for extra time, the log counts them, whether closed or incomplete: `projects whose cutoffs passed while the worker was down: 1`. They stay finished, so check the machine's date before you restart.
 - Scores, ranks, deadlines, cutoffs, extra time and the reserves' workloads are kept, but nobody becomes overdue until twice `resend_every_seconds` after the restart.
 - Each unscored assignment of an open project is sent until it's acknowledged afresh, so that tablets learn where to reply.
 

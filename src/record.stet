@@ -148,6 +148,11 @@ fn start_or_carry_on(path: Path, round_plan: Plan, extra_time: Duration?) -> Run
 
   if found.start is not none {
     logbook.line("carrying on the round; scores saved: {found.score_count()}")
+    logbook.line("the round's clock resumes at second {time.seconds()}")
+    if not changes.is_empty() {
+      logbook.line("projects whose cutoffs passed while the worker was down: {changes.size}")
+    }
+
     resumed.resume(clock.now() + round_plan.resend_every * 2)
   }
 

@@ -149,6 +149,7 @@ test "after a kill, the round has its scores and its reserves" with scenarios {
     expect second.stdout() == closed
     expect second.stderr().lines() == [
       "carrying on the round; scores saved: 2",
+      "the round's clock resumes at second 60",
       `"volcano": ray scored 50`,
       `"volcano": cy scored 70`,
       "1 closed, 0 incomplete",
@@ -157,7 +158,8 @@ test "after a kill, the round has its scores and its reserves" with scenarios {
     scenarios.move_clock(each(0s, -24h))
     expect run_command(recorded) == CommandResult {
       stdout: closed,
-      stderr: "carrying on the round; scores saved: 4\n1 closed, 0 incomplete\n",
+      stderr: "carrying on the round; scores saved: 4\n"
+        + "the round's clock resumes at second 180\n1 closed, 0 incomplete\n",
     }
   })
 }
@@ -349,8 +351,8 @@ test "if a score can't be saved, it gets no receipt and closes nothing, and the 
     expect second.stdout() == report("incomplete", [(2, "bo", 80), (3, "cy", 70)])
 
     log = second.stderr().lines()
-    expect log[1] == `"volcano": ann scored 90` and log[3..] == ["0 closed, 1 incomplete"]
-    expect log[2].starts_with(`can't save the round, so it stops here: "round.rec": `)
+    expect log[2] == `"volcano": ann scored 90` and log[4..] == ["0 closed, 1 incomplete"]
+    expect log[3].starts_with(`can't save the round, so it stops here: "round.rec": `)
 
     set_disk_fault(:ok)
     third = start_command(recorded)
@@ -391,8 +393,12 @@ const first_version: [u8] = embed "../test/first_version.rec"
 test "a record that this format's first version wrote still opens" with scenarios {
   with_files(two_projects, () => {
     write_file("round.rec", first_version)
+    start = journal.read(first_version).start else panic("it has one")
+    scenarios.move_clock(start.date + 90.5s - Clock.now())
     outcome = run_command(recorded)
-    expect outcome.stderr == "carrying on the round; scores saved: 1\n0 closed, 2 incomplete\n"
+    expect outcome.stderr
+      == "carrying on the round; scores saved: 1\n"
+        + "the round's clock resumes at second 90\n0 closed, 2 incomplete\n"
     expect outcome.stdout.starts_with(report("incomplete", [(2, "bo", 80)]))
   })
 }
@@ -458,6 +464,7 @@ test "extra time gives back an outage that ran past the cutoff, and later runs k
     kill(second)
 
     (option, total) = each(("", 1200s), ("--extra-time 1200", 1200s), ("--extra-time 1300", 1300s))
+    resumed_at = Clock.monotonic() - started
     third = start_command("{recorded} {option}")
     accept("ray")
     left = 3600s + total - (Clock.monotonic() - started)
@@ -466,6 +473,7 @@ test "extra time gives back an outage that ran past the cutoff, and later runs k
     expect third.stdout() == report("closed", [(2, "bo", 80), (3, "cy", 70), (4, "ray", 60)])
     expect third.stderr().lines() == [
       "carrying on the round; scores saved: 2",
+      "the round's clock resumes at second {resumed_at.seconds()}",
       "extra time in seconds: {total.seconds()}",
       `"volcano": ray scored 60`,
       "1 closed, 0 incomplete",
@@ -505,7 +513,7 @@ test "any extra time above 0 is saved and logged, and a project still closes ear
     for option in ["", "--extra-time {seconds}"] {
       outcome = run_command("{recorded} {option}")
       expect outcome.exit_code == 0
-      expect outcome.stderr.lines()[1] == "extra time in seconds: {logged}"
+      expect outcome.stderr.lines()[2] == "extra time in seconds: {logged}"
     }
   })
 }
@@ -537,8 +545,11 @@ test "each saved change is replayed with the extra time that it was made with" w
     process = start_command(recorded)
     expect process.wait_for_exit(6900ms) is none and process.wait_for_exit(200ms) == 1
     expect process.stdout().ends_with(report("incomplete", [(2, "bo", 80)]))
-    expect process.stderr().lines()[..2]
-      == ["carrying on the round; scores saved: 1", "extra time in seconds: 10.5"]
+    expect process.stderr().lines()[..3] == [
+      "carrying on the round; scores saved: 1",
+      "the round's clock resumes at second 5",
+      "extra time in seconds: 10.5",
+    ]
   })
 }
 

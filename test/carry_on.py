@@ -60,6 +60,7 @@ def test_extra_time_after_a_kill_that_outlasts_the_cutoff():
         return done.stderr.decode().splitlines(), done.returncode
 
     short = [project("volcano", ["ann", "bo", "cy"], 0.1)]
+    started = time.monotonic()
     with running(short, options=["--record", "extra.rec", "--extra-time", "5"]) as (worker, tablets):
         tablets["ann"].await_assignment()
         worker.kill()
@@ -75,8 +76,10 @@ def test_extra_time_after_a_kill_that_outlasts_the_cutoff():
             assert tablet.await_verdict() == "recorded"
         assert worker.wait(PATIENCE) == 0
 
-    log = ["carrying on the round; scores saved: 3", "extra time in seconds: 600.5", "1 closed, 0 incomplete"]
-    assert log_and_exit_code() == (log, 0)
+    log, exit_code = log_and_exit_code()
+    second = int(log.pop(1).removeprefix("the round's clock resumes at second "))
+    assert 5 <= second <= time.monotonic() - started and exit_code == 0, (second, exit_code)
+    assert log == ["carrying on the round; scores saved: 3", "extra time in seconds: 600.5", "1 closed, 0 incomplete"]
 
 
 def test_a_large_fair_thats_killed_again_and_again():
