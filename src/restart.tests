@@ -134,3 +134,31 @@ test "over any series of restarts, each log begins with just what that restart c
     }
   })
 }
+
+test "extra time that comes after a project's finish is logged as too late" with scenarios {
+  with_projects(2h, [("volcano", 3601.5s)], () => {
+    write_file("round.rec", an_hour_in.join("\n") + "\n")
+    earlier = run_command(recorded)
+    outcome = run_command("{recorded} --extra-time 60")
+    expect outcome.exit_code == 1 and outcome.stdout == earlier.stdout
+    expect outcome.stderr.lines()[2..] == [
+      "extra time in seconds: 60",
+      "projects for which the extra time came too late: 1",
+      "0 closed, 1 incomplete",
+    ]
+  })
+}
+
+test "extra time is too late for a project that closed at its cutoff, but not one that closed early"
+    with scenarios {
+  with_old_round(() => {
+    earlier = run_command(recorded)
+    outcome = run_command("{recorded} --extra-time 9000000000")
+    expect outcome.exit_code == 1 and outcome.stdout == earlier.stdout
+    expect outcome.stderr.lines()[2..] == [
+      "extra time in seconds: 9000000000",
+      "projects for which the extra time came too late: 13",
+      "2 closed, 12 incomplete",
+    ]
+  })
+}
