@@ -122,6 +122,10 @@ test "over any series of restarts, each log begins with just what that restart c
       }
 
       if total > 0 { expected.push("extra time in seconds: {60 * total}") }
+      finished = cutoffs.size - open.size
+      if total > extra_minutes and finished > 0 {
+        expected.push("projects for which the extra time came too late: {finished}")
+      }
 
       log = process.stderr().lines().map(line => copy line)
       expect log.first_items(expected.size) == expected
