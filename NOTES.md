@@ -1,7 +1,7 @@
 # Notes
 
 ## Open questions about the spec
-- Should extra time reopen a project whose finish is already in the record? It doesn't. The ticket moves "each project's cutoff", but that project may have been reported, and rule 15 says that its report stands. So after an outage, the very first restart needs `--extra-time`. One without it finishes each project whose cutoff has passed, for good.
+None.
 
 ## Rules that must always hold
 A project's cutoff is its `cutoff_seconds` plus any extra time.
@@ -36,7 +36,7 @@ In any run:
 22. No run goes on from a record that it shortened without saying so.
 
 ## Other rules
-The owner has decided these seven:
+The owner has decided these eight:
 - An overdue reserve gets a reserve too, unless the project already holds three scores. A new judge would rank below those three, so their score could never count.
 - A project that holds three scores at shutdown, while an earlier judge could still reply, is reported as incomplete with all of its scores.
 - If one of a project's first three judges has a conflict with it, the round is refused before anything is sent.
@@ -44,6 +44,7 @@ The owner has decided these seven:
 - The round starts even if some sockets can't be opened yet, as when there are more judges than the system's hard limit on open files. Those are logged and tried again, and their judges hear nothing meanwhile.
 - A socket that fails isn't replaced. That's logged, the judge isn't heard again, and reserves take over.
 - After a failure to save, a score that wasn't saved is in no report. So for rule 7, its project hasn't got it.
+- A finished project stays finished, whatever extra time comes later.
 
 The rest:
 - A score is any whole number that fits in 64 bits, since the spec gives no scale.

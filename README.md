@@ -53,7 +53,9 @@ Each project's cutoff becomes its `cutoff_seconds` plus that many seconds, which
 
 A record saves the extra time before anything is sent, and a later run without the option keeps it. The number is the total, so the same one again adds nothing, and a larger one replaces it. A smaller one is refused with `collect: round.rec already has more extra time`.
 
-**After an outage, give the option on the first restart.** It saves the projects whose cutoffs passed while the worker was down, but it doesn't reopen one that a run has finished.
+**After an outage, give the option on the first restart.** It saves the projects whose cutoffs passed while the worker was down, but it doesn't reopen one that a run has finished. So a run that raises the extra time logs how many projects earlier runs had finished at their cutoffs, if any, whether closed or incomplete: `projects for which the extra time came too late: 1`. That leaves out those whose first three judges all scored.
+
+The lines that apply begin the log, in this order: bytes dropped, carrying on, the clock, cutoffs passed, extra time, too late. They change no report or exit code.
 
 Don't open a record that has extra time with a version of the worker from before this option, which would ignore it.
 
@@ -149,7 +151,7 @@ These hold for the worker's tasks:
 - Choosing the least busy reserve.
 - That the next run has what was saved: queuing reserves and finishes to be saved, the record's format, reading it back and replaying all of it.
 - Telling damage from a write that was cut short, logging the bytes that are dropped, telling one round from another, the lock, and leaving a refused record as it was.
-- The time at which the clock resumes, the time that judges are given after a restart, and the order of the first reports.
+- What a restart logs, the time at which the clock resumes, the time that judges are given after a restart, and the order of the first reports.
 - Printing each report that the round hands out, signals and exit codes.
 - That lines stay whole when the reports and the log go to the same place.
 - What the log says, including each reserve and the totals of unreadable messages at the end, and that its waiting lines are all written.

@@ -107,6 +107,11 @@ pub fn Journal.score_count(self) -> Int {
   @entries.sum(entry => entry.changes.count(change => change.event is :scored(_, _)))
 }
 
+// Counts the projects that were finished at their cutoffs, which leaves out any that closed early.
+pub fn Journal.cutoff_count(self) -> Int {
+  @entries.sum(entry => entry.changes.count(change => change.event is :cut_off))
+}
+
 // Says that no write has more extra time than this.
 pub spec fn Journal.is_within(self, extra_time: Duration) -> Bool {
   (@start?.extra_time else 0s) <= extra_time

@@ -13,7 +13,12 @@ const lock_wait = 250ms
 pub unique type Record { file: io.Appender, checksum: u32 }
 
 // What a run begins with. If there's a record, it holds this round.
-pub unique data Run { round: Round, clock: RoundClock, record: Record? }
+pub unique data Run {
+  round: Round,
+  clock: RoundClock,
+  record: Record?,
+  missed_extra_time: Int = 0,  // how many projects were cut off before this run raised it
+}
 
 pub fn Run.without_record(round_plan: Plan, extra_time: Duration?) -> Run {
   claim result.round.extra_time == (extra_time else 0s)
@@ -108,6 +113,8 @@ fn start_or_carry_on(path: Path, round_plan: Plan, extra_time: Duration?) -> Run
   contents = read_contents(file.file)
   found = journal.read(contents)
   var resumed = replay(found, round_plan)
+  is_raised = (extra_time else 0s) > resumed.extra_time
+  missed_extra_time = if is_raised { found.cutoff_count() } else { 0 }
 
   // This comes first, to save the projects whose cutoffs passed while the worker was down.
   if extra_time is some(total) and not resumed.extend(total) { fail Reason.more_extra_time }
@@ -156,7 +163,7 @@ fn start_or_carry_on(path: Path, round_plan: Plan, extra_time: Duration?) -> Run
     resumed.resume(clock.now() + round_plan.resend_every * 2)
   }
 
-  Run { round: resumed, clock, record: Record { file, checksum } }
+  Run { round: resumed, clock, record: Record { file, checksum }, missed_extra_time }
 }
 
 // It looks at the heading first, since some other file may be too large to read.
