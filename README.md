@@ -90,6 +90,12 @@ A score counts from when it reaches the worker's machine. Before the worker pass
 
 A judge is known only by their tablet's address, and nothing is encrypted, so use a network that you trust.
 
+## Limits
+
+- **One tablet under two spellings passes as two,** such as `localhost:7001` and `127.0.0.1:7001`. It then gets both judges' assignments and can score as either, which gets around a conflict.
+- **A date that's set back during the round** can make a restart resume the clock too early, and so accept scores after their cutoffs. Changing the date also moves the arrival time of any reply that's unread just then.
+- **A tablet's name isn't looked up again** once it has an address. If that address is stale, the judge gets no assignments until a restart, and nothing is logged.
+
 ## What's proved
 
 The rules below are about the replies that the worker has read. That it reads every reply that arrived before a cutoff or a shutdown also depends on how sockets behave, which is only tested.

@@ -1,5 +1,7 @@
 # Reviews
 
+Nothing below is still open. Both bugs are fixed, and test/crowded.py has their cases. The log now gives dropped bytes, a restart's clock and extra time that came too late. The owner accepts the other three gaps, which README.md gives as limits.
+
 ## 2027-01-06, at 1e2b6d0
 
 One bug was found.
