@@ -1,7 +1,8 @@
 # Notes
 
 ## Open questions about the spec
-None.
+- Should a run that dropped bytes wait until that line has been written (rule 22)? It doesn't, since rule 8 says that an unread log can't hold up the judging. The line is first in the log's queue, but a kill while nobody reads the log loses it.
+- Does rule 20 cover a reserve whose project has closed early? It's taken not to. They get `too_late` even before the cutoff, if the first three judges' scores were read first. Their score could never have been among the three.
 
 ## Rules that must always hold
 A project's cutoff is its `cutoff_seconds` plus any extra time.
@@ -55,7 +56,7 @@ The rest:
 - `--extra-time` is rounded to the nearest time that the round's clock can hold, other than 0. That's whole microseconds, up to about 36,000 years. The log gives the rounded number.
 - If no reserve is eligible, that's logged, and the project waits for the judges that it has.
 - A judge whose score was recorded gets `already_scored` for a repeat, even once the project is finished, and whether or not it was among the three.
-- A tablet isn't told when a project finishes without its score. It learns that from the `too_late` receipt, if the worker is still running. A reserve gets that receipt even before the cutoff, if the first three judges' scores were read first and closed the project.
+- A tablet isn't told when a project finishes without its score. It learns that from the `too_late` receipt, if the worker is still running.
 - Names are compared exactly, and a round file with an unknown judge or field is refused, so that a typo can't hide a conflict. A name has 1 to 5,000 bytes, so that each message fits in a datagram.
 - The refusal of a shared tablet names the first listed judge whose tablet an earlier judge has, after that earlier judge. Neither name is quoted there, though the log quotes a judge's name that isn't one plain word.
 - Without `--record`, nothing is saved, and a new run starts the round afresh. After a kill, the scores of unfinished projects are then only in the log.
@@ -72,7 +73,7 @@ With `--record FILE`:
 - If the date was changed during the round, the saved dates disagree about how long the worker was down. The shortest time that isn't negative counts, since a cutoff can't be undone.
 - A last write that's all there but has been changed is damage too, unless it has the zero bytes that a power cut leaves.
 - Extra time is saved, logged and compared even if every project has finished.
-- Dropped bytes are logged once the run's first write is on disk, since until then FILE may yet be refused. A kill just before that loses the line. So does a kill while nobody reads the log, since the judging doesn't wait for it (rule 8).
+- Dropped bytes are logged once the run's first write is on disk, since until then FILE may yet be refused. A kill just before that loses the line.
 - If the very first write was cut short, a new round starts.
 - If the disk fails just after a cut-short write has been dropped, the worker tries to put that back before it refuses FILE. If that fails too, FILE has lost only those bytes.
 - FILE may be a symbolic link. If its target has to be created, though, the target's folder isn't synced, so a power cut soon after could lose the new record.
