@@ -25,6 +25,8 @@ With enough replies, `status` is `closed` and `scores` has three entries such as
 
     tmp/main example/round.json --record round.rec
 
+Without `--record`, nothing is saved, so after a kill the scores of unfinished projects are only in the log.
+
 If the record is missing or empty, this starts a new round and saves it there. The start, each reserve, each recorded score and each project's finish is safe from a power cut before any assignment, receipt or report that depends on it goes out. A slow disk delays those, but a score still counts from its arrival. A signal still reports unfinished projects as incomplete, and they stay open in the record. If saving fails, the log says why and the round stops. A score that wasn't saved gets no receipt and is in no report.
 
 After a crash or a stop, run the same command again. It logs `carrying on the round; scores saved: 57`, and then:
@@ -83,6 +85,8 @@ It listens for UDP datagrams, each of which is one JSON object. It replies from 
 | tablet | `{"type":"ack","project":"volcano"}` | For each copy of an assignment |
 | tablet | `{"type":"score","project":"volcano","points":90}` | Until it gets a receipt, or the worker has gone |
 | worker | `{"type":"receipt","project":"volcano","judge":"ann","verdict":"recorded"}` | For each copy of a score. The other verdicts are `already_scored`, `too_late` and `not_assigned` |
+
+A judge can't change a score. The first to arrive stands.
 
 A message that can't be read gets no reply, and the first 10 from each tablet are logged. At the 11th, the log says `further unreadable messages from the tablet of ann will only be counted`. When the round ends, also by a signal, it says `ignored 490 more from the tablet of ann` if that tablet sent 500. These lines are in the round file's order of judges, just before the count of closed and incomplete projects. The tablet's readable messages are still handled.
 
