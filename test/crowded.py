@@ -1,26 +1,20 @@
 #!/usr/bin/env python3
 """Checks that a cutoff or a signal waits for unread scores, with hundreds of tablets on or off."""
-import json
 import signal
 import time
 
-from tablets import crowd, final_reports, hold_up, project, report, running
+from tablets import JUDGES, await_assignments, crowd, final_reports, hold_up, next_report, project, report, running
 
-JUDGES = ["ann", "bo", "cy"]
 CUTOFF = 4  # seconds, in which even a busy machine can start the worker and send every score
 
 
 def score_while_held_up(worker, tablets, projects):
+    await_assignments(tablets)
+    time.sleep(0.5)
     hold_up(worker)
     for entry in projects:
         for judge in entry["judges"]:
             tablets[judge].send_score(entry["name"], 9)
-
-
-def await_assignments(tablets):
-    for tablet in tablets.values():
-        tablet.await_assignment()
-    time.sleep(0.5)
 
 
 def resume_after_cutoff(worker):
@@ -35,7 +29,6 @@ def closed(entry):
 def test_every_tablet_is_on(size, projects_each, options):
     _, projects = crowd("on", size, projects_each, CUTOFF)
     with running(projects, options=options) as (worker, tablets):
-        await_assignments(tablets)
         score_while_held_up(worker, tablets, projects)
         resume_after_cutoff(worker)
         for got, entry in zip(final_reports(worker), projects, strict=True):
@@ -46,14 +39,13 @@ def test_other_tablets_are_off(ending):
     volcano = project("volcano", JUDGES, CUTOFF if ending == "cutoff" else 600)
     off, others = crowd("off", 900, 30, 600)
     with running([volcano] + others, resend_every=0.1, off=off) as (worker, tablets):
-        await_assignments(tablets)
         score_while_held_up(worker, tablets, [volcano])
         if ending == "cutoff":
             resume_after_cutoff(worker)
         else:
             worker.terminate()
             worker.send_signal(signal.SIGCONT)
-        got = json.loads(worker.stdout.readline())
+        got = next_report(worker)
         assert got == closed(volcano), got
         for tablet in tablets.values():
             assert tablet.await_verdict() == "recorded"

@@ -5,34 +5,30 @@ import json
 import re
 import time
 
-from tablets import SLOW_MESSAGE, final_reports, flooding, project, report, running
-
-JUDGES = ["ann", "bo", "cy"]
+from tablets import (
+    JUDGES, SLOW_MESSAGE, await_assignments, final_reports, flooding, next_report, project, report, running,
+)
 
 
 def test_flood():
     with running([project("magnets", JUDGES, 2), project("volcano", JUDGES, 600)]) as (worker, tablets):
-        for tablet in tablets.values():
-            tablet.await_assignment()
+        await_assignments(tablets)
 
         with flooding(tablets["cy"], SLOW_MESSAGE):
-            assert json.loads(worker.stdout.readline()) == report("magnets", "incomplete", [])
+            assert next_report(worker) == report("magnets", "incomplete", [])
             for verdict in ["recorded"] + ["already_scored"] * 200:
-                tablets["ann"].send_score("volcano", 9)
-                assert tablets["ann"].await_verdict() == verdict
+                assert tablets["ann"].score("volcano", 9) == verdict
             worker.terminate()
             assert final_reports(worker) == [report("volcano", "incomplete", [(1, "ann", 9)])]
 
 
 def test_unreadable_flood(message):
     with open("log", "w") as log, running([project("volcano", JUDGES, 600)], stderr=log) as (worker, tablets):
-        for tablet in tablets.values():
-            tablet.await_assignment()
+        await_assignments(tablets)
 
         with flooding(tablets["cy"], message):
             time.sleep(2)
-            tablets["ann"].send_score("volcano", 9)
-            assert tablets["ann"].await_verdict() == "recorded"
+            assert tablets["ann"].score("volcano", 9) == "recorded"
             worker.terminate()
             assert final_reports(worker) == [report("volcano", "incomplete", [(1, "ann", 9)])]
 

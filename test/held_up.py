@@ -8,18 +8,16 @@ import random
 import signal
 import time
 
-from tablets import SLOW_MESSAGE, crowd, final_reports, flooding, hold_up, project, report, running
-
-JUDGES = ["ann", "bo", "cy"]
+from tablets import (
+    JUDGES, SLOW_MESSAGE, await_assignments, crowd, final_reports, flooding, hold_up, project, report, running,
+)
 
 
 def test_unread_score_displaces_the_reserve():
-    with running([project("volcano", JUDGES, 4)], ["ray"], answer_within=0.1) as (worker, tablets):
-        for tablet in tablets.values():
-            tablet.await_assignment()
+    with running([project("volcano", JUDGES, 4)], reserves=["ray"], answer_within=0.1) as (worker, tablets):
+        await_assignments(tablets)
         for judge in ["bo", "cy", "ray"]:
-            tablets[judge].send_score("volcano", 5)
-            assert tablets[judge].await_verdict() == "recorded"
+            assert tablets[judge].score("volcano", 5) == "recorded"
 
         hold_up(worker)
         tablets["ann"].send_score("volcano", 9)
@@ -35,8 +33,7 @@ def test_unread_score_displaces_the_reserve():
 def test_unread_scores_outlast_a_signal():
     panels = {f"{n:03}": [f"{judge}{n}" for judge in JUDGES] for n in range(100)}
     with running([project(name, panel, 600) for name, panel in panels.items()]) as (worker, tablets):
-        for tablet in tablets.values():
-            tablet.await_assignment()
+        await_assignments(tablets)
 
         hold_up(worker)
         for name, panel in panels.items():
@@ -65,8 +62,7 @@ def play_at_random(seed, draw, projects, unscored=(), flooders=(), **settings):
     in_time, too_close = {entry["name"]: [] for entry in projects}, set()
     earliest_start = time.monotonic()
     with running(projects, **settings) as (worker, tablets), contextlib.ExitStack() as floods:
-        for tablet in tablets.values():
-            tablet.await_assignment()
+        await_assignments(tablets)
         latest_start = time.monotonic()
         for judge in flooders:
             floods.enter_context(flooding(tablets[judge], SLOW_MESSAGE))

@@ -9,9 +9,7 @@ import re
 import socket
 import time
 
-from tablets import project, report, running
-
-JUDGES = ["ann", "bo", "cy"]
+from tablets import JUDGES, project, report, running
 
 
 def read_slowly(descriptor, chunk_size):

@@ -1,4 +1,8 @@
-"""What the scripts share: tablets that are real UDP sockets, and the built worker, $PROGRAM."""
+"""The rig that every script uses: tablets that are real UDP sockets, and the built worker, $PROGRAM.
+
+`running` sets up a round and starts its worker. A script that starts several workers on the same
+tablets uses its two halves, `fair` and `working`.
+"""
 import contextlib
 import json
 import os
@@ -9,13 +13,17 @@ import subprocess
 import threading
 
 PATIENCE = 20  # seconds to wait for anything that should come at once
+JUDGES = ["ann", "bo", "cy"]
 
 # The worker takes far longer to read this than a tablet takes to send it, so it's never caught up.
 SLOW_MESSAGE = json.dumps({"type": "ack", "project": ""} | {f"{n:x}": 0 for n in range(1000)}).encode()
 
 
-def project(name, judges, cutoff):
-    return {"name": name, "judges": judges, "conflicts": [], "cutoff_seconds": cutoff}
+# Projects and their reports
+
+
+def project(name, judges, cutoff, conflicts=()):
+    return {"name": name, "judges": judges, "conflicts": conflicts, "cutoff_seconds": cutoff}
 
 
 def crowd(prefix, size, projects_each, cutoff):
@@ -31,30 +39,70 @@ def report(name, status, scores):
     return {"project": name, "status": status, "scores": entries}
 
 
+def next_report(worker):
+    return json.loads(worker.stdout.readline())
+
+
+def final_reports(worker):
+    """Waits for the worker to end, and returns its reports by project."""
+    output, _ = worker.communicate(timeout=PATIENCE)
+    return sorted(map(json.loads, output.splitlines()), key=lambda each: each["project"])
+
+
+# Tablets
+
+
 class Tablet(socket.socket):
-    def __init__(self):
+    def __init__(self, judge, patience):
         super().__init__(socket.AF_INET, socket.SOCK_DGRAM)
+        self.judge = judge
+        self.worker_address = None
         self.bind(("127.0.0.1", 0))
-        self.settimeout(PATIENCE)
+        self.settimeout(patience)
+
+    def receive(self):
+        """Reads one datagram, and returns the worker's message, or None if it's a stray.
+
+        Scripts run side by side, and this port may have been another script's worker's. That script's
+        tablets may still be sending here, and unlike a worker they never name a judge.
+        """
+        datagram, sender = self.recvfrom(65536)
+        if b'"judge"' not in datagram:
+            return None
+        message = json.loads(datagram)
+        assert message["judge"] == self.judge, message
+        self.worker_address = sender
+        return message
+
+    def await_message(self, kind):
+        while (message := self.receive()) is None or message["type"] != kind:
+            pass
+        return message
 
     def await_assignment(self):
-        """Waits to hear from the worker, and sends everything there from then on."""
-        while True:
-            datagram, sender = self.recvfrom(65536)
-            if json.loads(datagram)["type"] == "assignment":  # Another script's score may stray here.
-                return self.connect(sender)
+        """Waits to hear from the worker, and hears from nobody else from then on."""
+        self.await_message("assignment")
+        self.connect(self.worker_address)
+
+    def await_verdict(self):
+        return self.await_message("receipt")["verdict"]
+
+    def send_score(self, name, points):
+        self.sendto(json.dumps({"type": "score", "project": name, "points": points}).encode(), self.worker_address)
+
+    def score(self, name, points):
+        """Sends a score, and returns the verdict on its receipt."""
+        self.send_score(name, points)
+        return self.await_verdict()
 
     def switch_off(self):
         """Has the system refuse the worker's messages, but keeps the port from other scripts."""
         self.connect(self.getsockname())
 
-    def send_score(self, name, points):
-        self.send(json.dumps({"type": "score", "project": name, "points": points}).encode())
 
-    def await_verdict(self):
-        while (message := json.loads(self.recv(65536)))["type"] != "receipt":
-            pass
-        return message["verdict"]
+def await_assignments(tablets):
+    for tablet in tablets.values():
+        tablet.await_assignment()
 
 
 @contextlib.contextmanager
@@ -75,21 +123,7 @@ def flooding(tablet, message):
         thread.join()
 
 
-def full_pipe():
-    """Returns the two ends of a pipe that's full of blank lines, with no room for one more byte."""
-    reader, writer = os.pipe()
-    os.set_blocking(writer, False)
-    for size in [4096, 1]:
-        with contextlib.suppress(BlockingIOError):
-            while True:
-                os.write(writer, b"\n" * size)
-    os.set_blocking(writer, True)
-    return reader, writer
-
-
-def hold_up(worker):
-    worker.send_signal(signal.SIGSTOP)
-    os.waitpid(worker.pid, os.WUNTRACED)
+# A round and its worker
 
 
 def give_up(*_):
@@ -97,15 +131,17 @@ def give_up(*_):
 
 
 @contextlib.contextmanager
-def running(
-    projects, reserves=(), answer_within=600, stdout=subprocess.PIPE, stderr=subprocess.DEVNULL, options=(),
-    resend_every=2, off=(),
+def fair(
+    projects, reserves=(), answer_within=600, resend_every=2, off=(), patience=PATIENCE, time_limit=2 * PATIENCE
 ):
-    """Starts a round, and gives its worker and the tablet of each judge who isn't in `off`."""
+    """Writes round.json, and gives the tablet of each judge who isn't in `off`.
+
+    A tablet waits `patience` seconds for a message, and the whole block gets `time_limit` seconds.
+    """
     _, max_files = resource.getrlimit(resource.RLIMIT_NOFILE)
     resource.setrlimit(resource.RLIMIT_NOFILE, (max_files, max_files))
-    judges = {judge for entry in projects for judge in entry["judges"]} | set(reserves)
-    tablets = {judge: Tablet() for judge in sorted(judges)}
+    judges = {judge for each in projects for judge in each["judges"]} | set(reserves)
+    tablets = {judge: Tablet(judge, patience) for judge in sorted(judges)}
     for judge in off:
         tablets[judge].switch_off()
     round_file = {
@@ -122,18 +158,49 @@ def running(
         json.dump(round_file, file)
 
     signal.signal(signal.SIGALRM, give_up)
-    signal.alarm(2 * PATIENCE)
-    worker = subprocess.Popen([os.environ["PROGRAM"], "round.json", *options], stdout=stdout, stderr=stderr)
+    signal.alarm(time_limit)
     try:
-        yield worker, {judge: tablet for judge, tablet in tablets.items() if judge not in off}
+        yield {judge: tablet for judge, tablet in tablets.items() if judge not in off}
     finally:
-        worker.kill()
-        worker.wait()
+        signal.alarm(0)
         for tablet in tablets.values():
             tablet.close()
 
 
-def final_reports(worker):
-    """Waits for the worker to end, and returns its reports by project."""
-    output, _ = worker.communicate(timeout=PATIENCE)
-    return sorted(map(json.loads, output.splitlines()), key=lambda each: each["project"])
+def command(*options):
+    return [os.environ["PROGRAM"], "round.json", *options]
+
+
+@contextlib.contextmanager
+def working(options=(), stdout=subprocess.PIPE, stderr=subprocess.DEVNULL):
+    """Gives a worker on round.json, which has ended by the time that the block has."""
+    worker = subprocess.Popen(command(*options), stdout=stdout, stderr=stderr)
+    try:
+        yield worker
+    finally:
+        worker.kill()
+        worker.wait()
+
+
+@contextlib.contextmanager
+def running(projects, options=(), stdout=subprocess.PIPE, stderr=subprocess.DEVNULL, **settings):
+    """Starts a round, and gives its worker and its tablets. The settings are those of `fair`."""
+    with fair(projects, **settings) as tablets, working(options, stdout, stderr) as worker:
+        yield worker, tablets
+
+
+def hold_up(worker):
+    worker.send_signal(signal.SIGSTOP)
+    os.waitpid(worker.pid, os.WUNTRACED)
+
+
+def full_pipe():
+    """Returns the two ends of a pipe that's full of blank lines, with no room for one more byte."""
+    reader, writer = os.pipe()
+    os.set_blocking(writer, False)
+    for size in [4096, 1]:
+        with contextlib.suppress(BlockingIOError):
+            while True:
+                os.write(writer, b"\n" * size)
+    os.set_blocking(writer, True)
+    return reader, writer
