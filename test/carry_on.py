@@ -7,21 +7,18 @@ import json
 import os
 import random
 import resource
-import selectors
 import signal
-import socket
 import subprocess
 import sys
 import time
 
-from tablets import PATIENCE, final_reports, full_pipe, project, report, running
+from tablets import (
+    JUDGES, PATIENCE, await_assignments, command, drop_unread_messages, fair, final_reports, full_pipe, large_fair,
+    messages, project, report, running, working,
+)
 
 PROJECTS = int(sys.argv[1]) if len(sys.argv) > 1 else 3000
-VOLCANO = [project("volcano", ["ann", "bo", "cy"], 600)]
-
-
-def command(record):
-    return [os.environ["PROGRAM"], "round.json", "--record", record]
+VOLCANO = [project("volcano", JUDGES, 600)]
 
 
 def contents(path):
@@ -33,7 +30,7 @@ def test_a_running_worker_keeps_others_out():
     with running(VOLCANO, options=["--record", "busy.rec"]) as (worker, tablets):
         tablets["ann"].await_assignment()
         before = contents("busy.rec")
-        other = subprocess.run(command("busy.rec"), capture_output=True, timeout=PATIENCE)
+        other = subprocess.run(command("--record", "busy.rec"), capture_output=True, timeout=PATIENCE)
         assert (other.returncode, other.stdout) == (2, b""), other
         assert other.stderr == b"collect: busy.rec is in use by another worker\n", other
         assert contents("busy.rec") == before and worker.poll() is None
@@ -41,11 +38,9 @@ def test_a_running_worker_keeps_others_out():
 
 def test_a_file_that_cant_grow(record, stderr):
     with running(VOLCANO, stderr=stderr, options=["--record", record]) as (worker, tablets):
-        for judge in ["ann", "bo", "cy"]:
-            tablets[judge].await_assignment()
+        await_assignments(tablets)
         for judge in ["ann", "bo"]:
-            tablets[judge].send_score("volcano", 5)
-            assert tablets[judge].await_verdict() == "recorded"
+            assert tablets[judge].score("volcano", 5) == "recorded"
 
         limit = os.path.getsize(record) + 10
         resource.prlimit(worker.pid, resource.RLIMIT_FSIZE, (limit, limit))
@@ -56,10 +51,10 @@ def test_a_file_that_cant_grow(record, stderr):
 
 def test_extra_time_after_a_kill_that_outlasts_the_cutoff():
     def log_and_exit_code(*options):
-        done = subprocess.run(command("extra.rec") + list(options), capture_output=True, timeout=PATIENCE)
+        done = subprocess.run(command("--record", "extra.rec", *options), capture_output=True, timeout=PATIENCE)
         return done.stderr.decode().splitlines(), done.returncode
 
-    short = [project("volcano", ["ann", "bo", "cy"], 0.1)]
+    short = [project("volcano", JUDGES, 0.1)]
     started = time.monotonic()
     with running(short, options=["--record", "extra.rec", "--extra-time", "5"]) as (worker, tablets):
         tablets["ann"].await_assignment()
@@ -72,8 +67,7 @@ def test_extra_time_after_a_kill_that_outlasts_the_cutoff():
     with running(short, options=["--record", "extra.rec", "--extra-time", "600.5"]) as (worker, tablets):
         for tablet in tablets.values():
             tablet.await_assignment()
-            tablet.send_score("volcano", 5)
-            assert tablet.await_verdict() == "recorded"
+            assert tablet.score("volcano", 5) == "recorded"
         assert worker.wait(PATIENCE) == 0
 
     log, exit_code = log_and_exit_code()
@@ -84,66 +78,39 @@ def test_extra_time_after_a_kill_that_outlasts_the_cutoff():
 
 def test_a_large_fair_thats_killed_again_and_again():
     """Every fourth project's first judge is silent. The others score each assignment that they get."""
-    judges = [f"judge{n}" for n in range(PROJECTS // 5)]
-    reserves = [f"reserve{n}" for n in range(PROJECTS // 50)]
-    panels = [[judges[(3 * n + rank) % len(judges)] for rank in range(3)] for n in range(PROJECTS)]
-    selector, tablets = selectors.DefaultSelector(), {}
-    for judge in judges + reserves:
-        tablets[judge] = socket.socket(socket.AF_INET, socket.SOCK_DGRAM)
-        tablets[judge].bind(("127.0.0.1", 0))
-        selector.register(tablets[judge], selectors.EVENT_READ, judge)
-    round_file = {
-        "answer_within_seconds": 5,
-        "resend_every_seconds": 0.5,
-        "judges": [{"name": j, "tablet": f"127.0.0.1:{t.getsockname()[1]}"} for j, t in tablets.items()],
-        "reserves": reserves,
-        "projects": [project(str(n), panel, 3600) for n, panel in enumerate(panels)],
-    }
-    with open("round.json", "w") as file:
-        json.dump(round_file, file)
+    panels, reserves = large_fair(PROJECTS)
+    projects = [project(str(n), panel, 3600) for n, panel in enumerate(panels)]
 
     # A judge who's asked again after a receipt gives other points, so a lost score would show.
-    receipts, sent, printed, give_up = set(), {}, set(), time.monotonic() + 50
+    receipts, sent, printed = set(), {}, set()
 
-    def play_until(scores_sent):
-        while True:
-            assert time.monotonic() < give_up, "the worker didn't finish"
-            for key, _ in selector.select(0.1):
-                datagram, sender = key.fileobj.recvfrom(1000)
-                message = json.loads(datagram)
-                if message.get("judge") != key.data:  # Another script's message may stray here.
-                    continue
-                seat = (int(message["project"]), key.data)
-                if message["type"] == "receipt":
-                    assert message["verdict"] in ["recorded", "already_scored"], message
-                    receipts.add(seat)
-                elif seat[0] % 4 != 0 or seat[1] != panels[seat[0]][0]:
-                    points = -1 if seat in receipts else sent.setdefault(seat, len(sent))
-                    score = {"type": "score", "project": message["project"], "points": points}
-                    key.fileobj.sendto(json.dumps(score).encode(), sender)
+    def answer(tablet, message):
+        seat = (int(message["project"]), tablet.judge)
+        if message["type"] == "receipt":
+            assert message["verdict"] in ["recorded", "already_scored"], message
+            receipts.add(seat)
+        elif seat[0] % 4 != 0 or seat[1] != panels[seat[0]][0]:
+            tablet.send_score(message["project"], -1 if seat in receipts else sent.setdefault(seat, len(sent)))
+
+    def run(tablets, scores_sent, ending):
+        with open("out", "w") as out, working(["--record", "fair.rec"], stdout=out) as worker:
+            for tablet, message in messages(worker, tablets):
+                answer(tablet, message)
                 if len(sent) == scores_sent:
-                    return
-
-    def run(scores_sent, ending):
-        with open("out", "w") as out:
-            worker = subprocess.Popen(command("fair.rec"), stdout=out, stderr=subprocess.DEVNULL)
-        try:
-            play_until(scores_sent)
+                    break
+            assert len(sent) == scores_sent, "the worker ended early"
             worker.send_signal(ending)
             assert worker.wait(PATIENCE) == -ending
-        finally:
-            worker.kill()
 
         # Otherwise these could bring on the next run's signal before it had read the round file.
-        while unread := selector.select(0):
-            for key, _ in unread:
-                key.fileobj.recv(1000)
+        drop_unread_messages(tablets)
         return contents("out").split(b"\n")[:-1]
 
-    for target in sorted(random.sample(range(1, 3 * PROJECTS), 8)):
-        printed.update(run(target, signal.SIGKILL))
+    with fair(projects, reserves, answer_within=5, resend_every=0.5, time_limit=50) as tablets:
+        for target in sorted(random.sample(range(1, 3 * PROJECTS), 8)):
+            printed.update(run(tablets, target, signal.SIGKILL))
+        lines = run(tablets, 3 * PROJECTS, signal.SIGTERM)
 
-    lines = run(3 * PROJECTS, signal.SIGTERM)
     assert printed <= set(lines) and len(lines) == PROJECTS
     kept = {
         (int(each["project"]), score["judge"]): score["points"]
@@ -156,11 +123,8 @@ def test_a_large_fair_thats_killed_again_and_again():
         assert kept.get(seat) == sent[seat] or (seat[1] in reserves and seat[0] % 4 != 0), seat
 
 
-_, max_files = resource.getrlimit(resource.RLIMIT_NOFILE)
-resource.setrlimit(resource.RLIMIT_NOFILE, (max_files, max_files))
 test_a_running_worker_keeps_others_out()
 test_a_file_that_cant_grow("full.rec", subprocess.DEVNULL)
 test_a_file_that_cant_grow("unread.rec", full_pipe()[1])  # It stops even if nobody reads its log.
 test_extra_time_after_a_kill_that_outlasts_the_cutoff()
-signal.alarm(0)
 test_a_large_fair_thats_killed_again_and_again()

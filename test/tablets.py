@@ -7,6 +7,7 @@ import contextlib
 import json
 import os
 import resource
+import selectors
 import signal
 import socket
 import subprocess
@@ -31,6 +32,13 @@ def crowd(prefix, size, projects_each, cutoff):
     judges = [f"{prefix}{n}" for n in range(size)]
     panels = [judges[n : n + 3] for n in range(0, size, 3)] * projects_each
     return judges, [project(f"{prefix}{n:05}", panel, cutoff) for n, panel in enumerate(panels)]
+
+
+def large_fair(size):
+    """Returns the first three judges of each of this many projects, and the reserves."""
+    judges = [f"judge{n}" for n in range(size // 5)]
+    panels = [[judges[(3 * n + rank) % len(judges)] for rank in range(3)] for n in range(size)]
+    return panels, [f"reserve{n}" for n in range(size // 50)]
 
 
 def report(name, status, scores):
@@ -103,6 +111,29 @@ class Tablet(socket.socket):
 def await_assignments(tablets):
     for tablet in tablets.values():
         tablet.await_assignment()
+
+
+def watch(tablets):
+    selector = selectors.DefaultSelector()
+    for tablet in tablets.values():
+        selector.register(tablet, selectors.EVENT_READ)
+    return selector
+
+
+def messages(worker, tablets):
+    """Yields a tablet and a message for each one that the worker sends, until it has ended."""
+    with watch(tablets) as selector:
+        while worker.poll() is None:
+            for key, _ in selector.select(0.1):
+                if message := key.fileobj.receive():
+                    yield key.fileobj, message
+
+
+def drop_unread_messages(tablets):
+    with watch(tablets) as selector:
+        while unread := selector.select(0):
+            for key, _ in unread:
+                key.fileobj.receive()
 
 
 @contextlib.contextmanager
