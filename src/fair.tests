@@ -5,7 +5,7 @@ import json
 import net
 import tasks
 import server/scenarios { CommandResult, run_command }
-import ./main
+import ./scene { JudgeSetup, ProjectSetup, Setup, with_round }
 
 // Each judge scores a project this long after first hearing of it.
 table Judge | delay: Duration {
@@ -32,27 +32,22 @@ table Entry | judges: Str   | conflicts: Str | outcome: Str {
 
 fn points_for(entry: Entry, judge: Judge) -> Int { 10 * Int(entry) + Int(judge) }
 
-fn round_file() -> Text {
-  judges = Judge.all.map(judge => {
-    json.object()
-      .put("name", judge.name)
-      .put("tablet", "127.0.0.1:{judge.port().number()}")
-      .finish()
-  })
-
-  projects = Entry.all.map(
-    entry => json.object()
-      .put("name", entry.name)
-      .put("judges", entry.judges.words().map(name => copy name))
-      .put("conflicts", entry.conflicts.words().map(name => copy name))
-      .put("cutoff_seconds", 70)
-      .finish()
-  )
-
-  """
-    \{"answer_within_seconds": 30, "resend_every_seconds": 1, "reserves": ["ray", "sue"],
-     "judges": [{judges.join(",")}], "projects": [{projects.join(",")}]}
-    """
+fn fair_round() -> Setup {
+  Setup {
+    answer_within_seconds: 30s,
+    resend_every_seconds: 1s,
+    judges: Judge.all.map(judge => JudgeSetup {
+      name: judge.name,
+      tablet: "127.0.0.1:{judge.port().number()}",
+    }),
+    reserves: ["ray", "sue"],
+    projects: Entry.all.map(entry => ProjectSetup {
+      name: entry.name,
+      judges: entry.judges.words().map(name => copy name),
+      conflicts: entry.conflicts.words().map(name => copy name),
+      cutoff_seconds: 70s,
+    }),
+  }
 }
 
 // Acknowledges every assignment, and repeats each score until it gets a receipt.
@@ -116,7 +111,7 @@ fn expect_outcomes(run: CommandResult) {
 }
 
 test "a bad network and the order of tasks change no outcome" with scenarios {
-  scenarios.run(main.main, autostart: false, files: [("round.json", round_file())], () => {
+  with_round(fair_round(), () => {
     fake_net.Network.set_faults(fake_net.Faults {
       losses_per_1000: 250,
       duplicates_per_1000: 250,

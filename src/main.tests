@@ -1,4 +1,5 @@
 // These tests run the real main on a simulated machine.
+import json
 import net
 import sockets { Datagrams }
 import tasks
@@ -8,49 +9,61 @@ import server/scenarios {
   write_file,
 }
 import ./desk { Desk }
-import ./scene { accept, assignment, next_message, report, round_file, score, start_round }
-
-fn with_round(scene: fn()) {
-  scenarios.run(main, autostart: false, files: [("round.json", round_file)], scene)
+import ./scene {
+  JudgeSetup, ProjectSetup, Setup, accept, assignment, listed, next_message, report, score,
+  start_round, usual_round, volcano, with_round,
 }
 
-// Runs a round file that has one edit, and returns the message with which it's refused.
-fn refusal(before: Str, after: Str) -> Text {
-  write_file("edited.json", round_file.replace(before, after))
+// Runs a round file with this text, and returns the message with which it's refused.
+fn refusal_of_text(round_file: Str) -> Text {
+  write_file("edited.json", round_file)
   outcome = run_command("edited.json")
   expect outcome.exit_code == 2 and outcome.stdout == ""
   copy outcome.stderr.trim_prefix("collect: ").trim()
 }
 
-test "a round file that contradicts itself is refused" with scenarios {
-  with_round(() => {
-    expect refusal(`"name": "bo"`, `"name": "ann"`) == "there are two judges named ann"
-    expect refusal(":7003", "") == "the tablet of cy isn't HOST:PORT"
-    expect refusal(`"ray"]`, `"rae"]`) == "the reserve rae isn't among the judges"
-    expect refusal(`"cy"]`, `"si"]`) == "project volcano: si isn't among the judges"
-    expect refusal(`["zed"]`, `["Zed"]`) == "project volcano: Zed isn't among the judges"
-    expect refusal(`"cy"]`, `"ann"]`) == "project volcano: ann is assigned twice"
-    expect refusal(`"cy"]`, `"zed"]`) == "project volcano: zed is assigned, but has a conflict"
+fn refusal(setup: Setup) -> Text { refusal_of_text(json.encode(setup)) }
 
-    twin =
-      `{"name": "volcano", "judges": ["ann", "bo", "cy"], "conflicts": [], "cutoff_seconds": 9}`
-    expect refusal("180}", "180}, {twin}") == "there are two projects named volcano"
+test "a round file that contradicts itself is refused" with scenarios {
+  with_round(usual_round, () => {
+    var twins = usual_round
+    twins.judges[1].name = "ann"
+    expect refusal(twins) == "there are two judges named ann"
+    expect refusal(usual_round.with_tablet("cy", "127.0.0.1")) == "the tablet of cy isn't HOST:PORT"
+    expect refusal(Setup { ..usual_round, reserves: ["zed", "rae"] })
+      == "the reserve rae isn't among the judges"
+    expect refusal(usual_round.with_panel("volcano", ["ann", "bo", "si"]))
+      == "project volcano: si isn't among the judges"
+    expect refusal(usual_round.with_conflicts("volcano", ["Zed"]))
+      == "project volcano: Zed isn't among the judges"
+    expect refusal(usual_round.with_panel("volcano", ["ann", "bo", "ann"]))
+      == "project volcano: ann is assigned twice"
+    expect refusal(usual_round.with_panel("volcano", ["ann", "bo", "zed"]))
+      == "project volcano: zed is assigned, but has a conflict"
+    expect refusal(usual_round.with_project(ProjectSetup { name: "volcano", cutoff_seconds: 9s }))
+      == "there are two projects named volcano"
   })
 }
 
 test "a round file of the wrong shape is refused" with scenarios {
-  with_round(() => {
-    expect refusal(`"conflicts": ["zed"], `, "").contains("conflicts is needed")
-    expect refusal("resend_every", "resend_evry").contains("Did you mean resend_every_seconds?")
-    expect refusal(`, "cy"]`, "]").contains("judges has the wrong number of items")
-    expect refusal("180", "0").contains("cutoff_seconds: must be more than 0")
-    expect refusal("volcano", "v".repeat(5001)).contains("5000")
+  with_round(usual_round, () => {
+    text = json.encode(usual_round)
+    expect refusal_of_text(text.replace(`"conflicts":["zed"],`, "")).contains("conflicts is needed")
+    misspelled = text.replace("resend_every_seconds", "resend_evry_seconds")
+    expect refusal_of_text(misspelled).contains("Did you mean resend_every_seconds?")
+
+    two_judges = usual_round.with_panel("volcano", ["ann", "bo"])
+    expect refusal(two_judges).contains("judges has the wrong number of items")
+    no_time = usual_round.with_cutoff("volcano", 0s)
+    expect refusal(no_time).contains("cutoff_seconds: must be more than 0")
+    long_name = ProjectSetup { ..volcano, name: "v".repeat(5001) }
+    expect refusal(Setup { ..usual_round, projects: [long_name] }).contains("5000")
     expect run_command("missing.json").exit_code == 2
   })
 }
 
 test "a project closes as soon as its first three judges have scored" with scenarios {
-  with_round(() => {
+  with_round(usual_round, () => {
     process = start_round()
     for judge in ["ann", "bo", "cy"] { accept(judge) }
     expect score("cy", 70) == "recorded" and score("ann", 90) == "recorded"
@@ -61,7 +74,7 @@ test "a project closes as soon as its first three judges have scored" with scena
 }
 
 test "an assignment is resent until it's acknowledged" with scenarios {
-  with_round(() => {
+  with_round(usual_round, () => {
     _ = start_round()
     for _ in 0..3 {
       expect next_message("ann") == assignment("ann")
@@ -75,17 +88,10 @@ test "an assignment is resent until it's acknowledged" with scenarios {
 
 test "each of a judge's assignments is resent on its own time, by default every 2 seconds"
     with scenarios {
-  with_round(() => {
-    // Ray has magnets from the start, and is added to volcano half a second later.
-    magnets =
-      `{"name": "magnets", "judges": ["ann", "bo", "ray"], "conflicts": [], "cutoff_seconds": 99}`
-    write_file(
-      "round.json",
-      round_file
-        .replace("180}", "180}, {magnets}")
-        .replace(": 60,", ": 0.5,")
-        .replace(`"resend_every_seconds": 5,`, ""),
-    )
+  // Ray has magnets from the start, and is added to volcano half a second later.
+  magnets = ProjectSetup { name: "magnets", judges: ["ann", "bo", "ray"], cutoff_seconds: 99s }
+  setup = Setup { ..usual_round, answer_within_seconds: 0.5s, resend_every_seconds: none }
+  with_round(setup.with_project(magnets), () => {
     _ = start_round()
     for _ in 0..3 {
       expect next_message("ray", 200ms) == assignment("ray", "magnets")
@@ -97,7 +103,7 @@ test "each of a judge's assignments is resent on its own time, by default every 
 }
 
 test "a reserve's score counts only if the overdue judge misses the cutoff" with scenarios {
-  with_round(() => {
+  with_round(usual_round, () => {
     process = start_round()
     for judge in ["ann", "bo", "cy"] { accept(judge) }
     expect score("bo", 80) == "recorded" and score("cy", 70) == "recorded"
@@ -119,7 +125,7 @@ test "a reserve's score counts only if the overdue judge misses the cutoff" with
 
 test "repeats, strangers and nonsense change nothing, and a short project keeps its scores"
     with scenarios {
-  with_round(() => {
+  with_round(usual_round, () => {
     process = start_round()
     accept("bo")
     for nonsense in ["oops", `{"type":"score","project":"volcano","points":"x"}`] {
@@ -134,10 +140,8 @@ test "repeats, strangers and nonsense change nothing, and a short project keeps 
 }
 
 test "after a project's cutoff, a receipt says whether the judge's score was kept" with scenarios {
-  with_round(() => {
-    magnets =
-      `{"name": "magnets", "judges": ["ann", "bo", "ray"], "conflicts": [], "cutoff_seconds": 2}`
-    write_file("round.json", round_file.replace("180}", "180}, {magnets}"))
+  magnets = ProjectSetup { name: "magnets", judges: ["ann", "bo", "ray"], cutoff_seconds: 2s }
+  with_round(usual_round.with_project(magnets), () => {
     _ = start_round()
     for judge in ["ann", "ann", "bo", "bo", "cy"] { expect next_message(judge) != "" }
     expect score("ann", 90, "magnets") == "recorded"
@@ -151,8 +155,7 @@ test "after a project's cutoff, a receipt says whether the judge's score was kep
 }
 
 test "with extra time, resends, reserves and scores go on until the later cutoff" with scenarios {
-  with_round(() => {
-    write_file("round.json", round_file.replace("180", "2"))
+  with_round(usual_round.with_cutoff("volcano", 2s), () => {
     process = start_round("round.json --extra-time 88.5")
     accept("bo")
     expect next_message("ray", 59s) == "" and next_message("ray", 2s) == assignment("ray")
@@ -169,7 +172,7 @@ test "with extra time, resends, reserves and scores go on until the later cutoff
 }
 
 test "extra time that isn't a number above 0 is refused" with scenarios {
-  with_round(() => {
+  with_round(usual_round, () => {
     seconds = each("0", "0.0", "-0", "-5", "soon", "20m", "5s", "1,5", "nan", "inf", "")
     outcome = run_command("round.json {each("", "--record round.rec ")}--extra-time {seconds}")
     expect outcome.exit_code == 2 and outcome.stdout == ""
@@ -180,15 +183,14 @@ test "extra time that isn't a number above 0 is refused" with scenarios {
 
 test "the timekeeper wakes once for each deadline, even if it wakes right at the cutoff"
     with scenarios {
-  with_round(() => {
-    write_file("round.json", round_file.replace(": 60,", each(": 170,", ": 179.999,")))
+  with_round(Setup { ..usual_round, answer_within_seconds: each(170s, 179.999s) }, () => {
     expect run_command("round.json").stdout == report("incomplete", [])
     expect Desk.advance.calls.size == 2
   })
 }
 
 test "a signal reports an unfinished project with all of its scores" with scenarios {
-  with_round(() => {
+  with_round(usual_round, () => {
     process = start_round()
     for judge in ["ann", "bo", "cy"] { accept(judge) }
     expect score("bo", 80) == "recorded" and score("cy", 70) == "recorded"
@@ -204,7 +206,7 @@ test "a signal reports an unfinished project with all of its scores" with scenar
 }
 
 test "when scores race with a signal, the report has just those that got a receipt" with scenarios {
-  with_round(() => {
+  with_round(usual_round, () => {
     process = start_round()
     judges: List<Text> = ["ann", "bo", "cy"]
     for judge in judges { accept(judge) }
@@ -224,7 +226,7 @@ test "when scores race with a signal, the report has just those that got a recei
 }
 
 test "if the output fails, the reports go to standard error" with scenarios {
-  with_round(() => {
+  with_round(usual_round, () => {
     process = start_round()
     process.close_output()
     for judge in ["ann", "bo", "cy"] { accept(judge) }
@@ -235,7 +237,7 @@ test "if the output fails, the reports go to standard error" with scenarios {
 }
 
 test "a tablet that's switched on late still gets its assignment" with scenarios {
-  with_round(() => {
+  with_round(usual_round, () => {
     _ = start_command("round.json")
     wait(22s)
     udp_listen_at("ann", 7001)
@@ -245,7 +247,7 @@ test "a tablet that's switched on late still gets its assignment" with scenarios
 }
 
 test "a socket that fails doesn't end the round" with scenarios {
-  with_round(() => {
+  with_round(usual_round, () => {
     Datagrams.receive.answer_next(:failed(:closed))
     outcome = run_command("round.json")
     expect outcome.stderr.contains("its socket has failed")
@@ -270,14 +272,14 @@ test "sockets that give nothing but errors don't hold up a cutoff" with scenario
   scenarios.run(
     () => with Datagrams = FailingSockets {} { main() },
     autostart: false,
-    files: [("round.json", round_file)],
+    files: [("round.json", json.encode(usual_round))],
     () => { expect start_round().wait_for_exit(181s) == 1 },
   )
 }
 
 test "a tablet is still heard after the network reports an error, or without stamps"
     with scenarios {
-  with_round(() => {
+  with_round(usual_round, () => {
     Datagrams.set_option.answer_next(:failed(:absent))
     Datagrams.receive.answer_next(:failed(each(:refused, :unreachable, :denied, :other)))
     _ = start_round()
@@ -287,7 +289,7 @@ test "a tablet is still heard after the network reports an error, or without sta
 }
 
 test "a socket that can't be opened is tried again" with scenarios {
-  with_round(() => {
+  with_round(usual_round, () => {
     Udp.connect.answer_next(:too_many)
     process = start_round()
     for judge in ["ann", "bo", "cy"] { expect next_message(judge, 6s) == assignment(judge) }
@@ -296,7 +298,7 @@ test "a socket that can't be opened is tried again" with scenarios {
 }
 
 test "a signal ends the round while a socket is still being tried" with scenarios {
-  with_round(() => {
+  with_round(usual_round, () => {
     Udp.connect.answer_next(each(:denied, :too_many, :malformed))
     process = start_round()
     wait(1s)
@@ -307,14 +309,13 @@ test "a signal ends the round while a socket is still being tried" with scenario
 }
 
 test "a round with no projects ends at once" with scenarios {
-  with_round(() => {
-    write_file("empty.json", `{"answer_within_seconds":1,"judges":[],"reserves":[],"projects":[]}`)
-    expect run_command("empty.json") == CommandResult { stderr: "0 closed, 0 incomplete\n" }
+  with_round(Setup { answer_within_seconds: 1s, judges: [], reserves: [], projects: [] }, () => {
+    expect run_command("round.json") == CommandResult { stderr: "0 closed, 0 incomplete\n" }
   })
 }
 
 test "after a kill, the log has each score and each reserve" with scenarios {
-  with_round(() => {
+  with_round(usual_round, () => {
     if each(false, true) { Exec.standard_stream.answer_next(:failed(:denied)) }
     process = start_round()
     accept("bo")
@@ -331,7 +332,7 @@ test "after a kill, the log has each score and each reserve" with scenarios {
 }
 
 test "setting the machine's date moves no deadline and no reply" with scenarios {
-  with_round(() => {
+  with_round(usual_round, () => {
     process = start_round()
     for judge in ["ann", "bo", "cy"] { accept(judge) }
     scenarios.move_clock(each(24h, -24h))
@@ -345,7 +346,7 @@ const half_point = `{"type":"score","project":"v","points":87.5}`
 
 test "a tablet that repeats an unreadable message adds 12 lines to the log, and can still score"
     with scenarios {
-  with_round(() => {
+  with_round(usual_round, () => {
     process = start_round()
     for judge in ["ann", "bo", "cy"] { accept(judge) }
     for _ in 0..500 { expect write_bytes("ann", half_point, 1ms).body == "" }
@@ -391,13 +392,9 @@ test "whatever the tablets send, the log has each score, and logs or counts all 
   messages: Messages,
   ending: Ending,
 ) with scenarios {
-  with_round(() => {
-    // Nobody is ever overdue, and ann is listed last.
-    ann = `{"name": "ann", "tablet": "127.0.0.1:7001"}`
-    write_file(
-      "round.json",
-      round_file.replace(": 60,", ": 600,").replace("{ann},", "").replace(`5"}`, `5"}, ` + ann),
-    )
+  // Nobody is ever overdue, and ann is listed last.
+  judges = listed(["bo", "cy", "zed", "ray", "ann"])
+  with_round(Setup { ..usual_round, answer_within_seconds: 600s, judges }, () => {
     process = start_round()
     for sender in Sender.all { accept(sender.name) }
 
@@ -447,7 +444,7 @@ test "whatever the tablets send, the log has each score, and logs or counts all 
 
 test "tablets that send nonsense at once are counted apart, in the round file's order"
     with scenarios {
-  with_round(() => {
+  with_round(usual_round, () => {
     process = start_round()
     counts: List<(Text, Int)> = [("cy", 11), ("bo", 10), ("ann", 13)]
     for (judge, _) in counts { accept(judge) }

@@ -1,24 +1,22 @@
 // These tests give the real main round files whose judges may share a tablet.
-import json
 import server/scenarios { CommandResult, run_command, udp_listen_at, write_bytes }
 import ./main
+import ./scene { JudgeSetup, ProjectSetup, Setup, report }
 
 // Ann, bo and cy judge volcano. Ray and sue are reserves if they're listed, and ray has a conflict.
-fn round_file(tablets: [(Str, Str)]) -> Text {
-  judges =
-    tablets.map(((name, tablet)) => json.object().put("name", name).put("tablet", tablet).finish())
+fn round_with(tablets: [(Str, Str)]) -> Setup {
   reserves = tablets.filter_map(((name, _)) => if name is "ray" | "sue" { copy name } else { none })
   conflicts = reserves.filter(name => name == "ray")
-  """
-    \{"answer_within_seconds": 0.2, "judges": [{judges.join(",")}],
-     "reserves": {json.encode(reserves)},
-     "projects": [\{"name": "volcano", "judges": ["ann", "bo", "cy"],
-                   "conflicts": {json.encode(conflicts)}, "cutoff_seconds": 0.5}]}
-    """
+  Setup {
+    answer_within_seconds: 0.2s,
+    judges: tablets.map(((name, tablet)) => JudgeSetup { name, tablet }),
+    reserves,
+    projects: [ProjectSetup { name: "volcano", conflicts, cutoff_seconds: 0.5s }],
+  }
 }
 
 fn run_round(tablets: [(Str, Str)]) -> CommandResult {
-  scenarios.write_file("round.json", round_file(tablets))
+  round_with(tablets).write()
   run_command("round.json")
 }
 
@@ -29,8 +27,7 @@ fn expect_refused(tablets: [(Str, Str)], names: Str) {
 
 fn expect_started(tablets: [(Str, Str)]) {
   outcome = run_round(tablets)
-  expect outcome.exit_code == 1
-  expect outcome.stdout.lines() == [`{"project":"volcano","status":"incomplete","scores":[]}`]
+  expect outcome.exit_code == 1 and outcome.stdout == report("incomplete", [])
 }
 
 const ann: (Str, Str) = ("ann", "127.0.0.1:7001")

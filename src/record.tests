@@ -6,19 +6,20 @@ import server/scenarios {
   CommandResult, HostProcess, read_file_bytes, run_command, set_disk_fault, start_command, wait,
   write_file,
 }
-import ./main
-import ./scene { accept, assignment, next_message, report, round_file, score, start_round }
+import ./scene {
+  ProjectSetup, Setup, accept, assignment, listed, next_message, report, score, start_round,
+  usual_round, with_round,
+}
 
-const two_projects = `
-  {"answer_within_seconds": 0.2,
-   "judges": [{"name": "ann", "tablet": "127.0.0.1:7001"}, {"name": "bo", "tablet": "127.0.0.1:7002"},
-              {"name": "cy", "tablet": "127.0.0.1:7003"}, {"name": "ray", "tablet": "127.0.0.1:7004"},
-              {"name": "sue", "tablet": "127.0.0.1:7005"}],
-   "reserves": ["ray", "sue"],
-   "projects": [
-     {"name": "volcano", "judges": ["ann", "bo", "cy"], "conflicts": ["ray"], "cutoff_seconds": 1.5},
-     {"name": "magnets", "judges": ["ann", "bo", "cy"], "conflicts": [], "cutoff_seconds": 0.7}]}
-  `
+const two_projects = Setup {
+  answer_within_seconds: 0.2s,
+  judges: listed(["ann", "bo", "cy", "ray", "sue"]),
+  reserves: ["ray", "sue"],
+  projects: [
+    ProjectSetup { name: "volcano", conflicts: ["ray"], cutoff_seconds: 1.5s },
+    ProjectSetup { name: "magnets", cutoff_seconds: 0.7s },
+  ],
+}
 
 // The same round, with another layout, a new tablet for sue and another time between resends.
 const moved = `
@@ -26,23 +27,18 @@ const moved = `
      {"conflicts": ["ray"], "cutoff_seconds": 1.50, "judges": ["ann","bo","cy"], "name": "volcano"},
      {"conflicts": [], "cutoff_seconds": 7e-1, "judges": ["ann","bo","cy"], "name": "magnets"}],
    "judges": [{"name": "ann", "tablet": "127.0.0.1:7001"}, {"name": "bo", "tablet": "127.0.0.1:7002"},
-              {"name": "cy", "tablet": "127.0.0.1:7003"}, {"name": "ray", "tablet": "127.0.0.1:7004"},
+              {"name": "cy", "tablet": "127.0.0.1:7003"}, {"name": "ray", "tablet": "127.0.0.1:7005"},
               {"tablet": "127.0.0.1:7009", "name": "sue"}],
    "resend_every_seconds": 0.5, "reserves": ["ray", "sue"], "answer_within_seconds": 0.2}
   `
 
 const recorded = "round.json --record round.rec"
 
-fn with_files(round_text: Str, story: fn()) {
-  scenarios.run(main.main, autostart: false, files: [("round.json", round_text)], story)
-}
-
 // Expects a run that reports these projects, with no scores, and has this word in its log.
 fn expect_unscored(command: Str, names: [Str], logged: Str) {
   outcome = run_command(command)
   expect outcome.exit_code == 1 and outcome.stderr.contains(logged)
-  lines = names.map(name => `{"project":"` + name + `","status":"incomplete","scores":[]}` + "\n")
-  expect outcome.stdout == lines.join("")
+  expect outcome.stdout == names.map(name => report("incomplete", [], name)).join("")
 }
 
 fn expect_refused(round_name: Str, record_name: Str, why: Str, options: Str = "") {
@@ -55,7 +51,7 @@ fn expect_refused(round_name: Str, record_name: Str, why: Str, options: Str = ""
 
 test "a later run reports the saved round in the round file's order, even if tablets have moved"
     with scenarios {
-  with_files(two_projects, () => {
+  with_round(two_projects, () => {
     if each(false, true) { write_file("round.rec", "") }
     expect_unscored(recorded, ["magnets", "volcano"], "overdue")
     expect_unscored(recorded, ["volcano", "magnets"], "carrying on the round; scores saved: 0\n")
@@ -67,34 +63,29 @@ test "a later run reports the saved round in the round file's order, even if tab
 }
 
 test "any other change makes it a different round" with scenarios {
-  with_files(two_projects, () => {
+  with_round(two_projects, () => {
     expect run_command(recorded).exit_code == 1
-    (before, after) = each(
-      (`["ann", "bo", "cy"], "conflicts": ["ray"]`, `["bo", "ann", "cy"], "conflicts": ["ray"]`),
-      (`["ray", "sue"]`, `["sue", "ray"]`),
-      (`["ray", "sue"]`, `["ray", "sue", "sue"]`),
-      (`["ray"]`, `["ray", "ray"]`),
-      (`"conflicts": []`, `"conflicts": ["sue"]`),
-      (`7005"}`, `7005"}, {"name": "tom", "tablet": "127.0.0.1:7006"}`),
-      ("magnets", "Magnets"),
-      ("0.7", "0.700001"),
-      ("0.2", "0.3"),
+    var renamed = two_projects
+    renamed.projects[1].name = "Magnets"
+    other = each(
+      two_projects.with_panel("volcano", ["bo", "ann", "cy"]),
+      Setup { ..two_projects, reserves: ["sue", "ray"] },
+      Setup { ..two_projects, reserves: ["ray", "sue", "sue"] },
+      two_projects.with_conflicts("volcano", ["ray", "ray"]),
+      two_projects.with_conflicts("magnets", ["sue"]),
+      Setup { ..two_projects, judges: two_projects.judges + listed(["tom"]) },
+      Setup { ..two_projects, judges: listed(["bo", "ann", "cy", "ray", "sue"]) },
+      renamed,
+      two_projects.with_cutoff("magnets", 0.7s + 1us),
+      Setup { ..two_projects, answer_within_seconds: 0.3s },
     )
-    write_file("other.json", two_projects.replace(before, after))
-    expect_refused("other.json", "round.rec", "is the record of a different round")
-
-    // Ann and bo change places in the list of judges, and nowhere else.
-    swapped = two_projects
-      .replace(`"name": "ann"`, "*")
-      .replace(`"name": "bo"`, `"name": "ann"`)
-      .replace("*", `"name": "bo"`)
-    write_file("other.json", swapped)
+    other.write("other.json")
     expect_refused("other.json", "round.rec", "is the record of a different round")
   })
 }
 
 test "a file that isn't a record, or can't be created, is refused" with scenarios {
-  with_files(two_projects, () => {
+  with_round(two_projects, () => {
     write_file("moved.json", moved)
     expect_refused("round.json", "moved.json", "isn't the record of a round")
     expect_refused("round.json", "round.json", "is the round file or its folder, and not a record")
@@ -107,14 +98,14 @@ test "a file that isn't a record, or can't be created, is refused" with scenario
 }
 
 test "a round file that's refused creates no record" with scenarios {
-  with_files(two_projects.replace("7002", "7001"), () => {
+  with_round(two_projects.with_tablet("bo", "127.0.0.1:7001"), () => {
     expect run_command(recorded).exit_code == 2 and read_file_bytes("round.rec") is none
   })
 }
 
-// The scene's round, in which both reserves are eligible. A judge has 60 s, assignments are resent
-// every 5 s, and the cutoff is at 180 s.
-fn with_volcano(story: fn()) { with_files(round_file.replace(`["zed"]`, "[]"), story) }
+// A judge has 60 s, assignments are resent every 5 s, and the cutoff is at 180 s. Both zed and ray
+// are eligible.
+const two_reserves = usual_round.with_conflicts("volcano", [])
 
 const judges: List<Text> = ["ann", "bo", "cy", "zed", "ray"]
 
@@ -130,7 +121,7 @@ fn kill(process: HostProcess) {
 }
 
 test "after a kill, the round has its scores and its reserves" with scenarios {
-  with_volcano(() => {
+  with_round(two_reserves, () => {
     first = start_round(recorded)
     for judge in ["ann", "bo", "cy"] { accept(judge) }
     expect score("bo", 80) == "recorded"
@@ -165,7 +156,7 @@ test "after a kill, the round has its scores and its reserves" with scenarios {
 }
 
 test "a project that a signal reports as incomplete stays open for the next run" with scenarios {
-  with_volcano(() => {
+  with_round(two_reserves, () => {
     first = start_round(recorded)
     for judge in ["ann", "bo", "cy"] { accept(judge) }
     expect score("bo", 80) == "recorded"
@@ -183,17 +174,14 @@ test "a project that a signal reports as incomplete stays open for the next run"
 
 test "a repeat of a saved score is already scored, and a new tablet gets its judge's assignments"
     with scenarios {
-  with_volcano(() => {
-    magnets =
-      `{"name": "magnets", "judges": ["ann", "bo", "cy"], "conflicts": [], "cutoff_seconds": 99}`
-    with_magnets = round_file.replace("180}", "180}, {magnets}")
-    write_file("round.json", with_magnets)
+  setup = usual_round.with_project(ProjectSetup { name: "magnets", cutoff_seconds: 99s })
+  with_round(setup, () => {
     first = start_round(recorded)
     for _ in 0..2 { expect next_message("bo") != "" }
     expect score("bo", 80) == "recorded"
     kill(first)
 
-    write_file("round.json", with_magnets.replace("7002", "7009"))
+    setup.with_tablet("bo", "127.0.0.1:7009").write()
     scenarios.udp_listen_at("bo's spare", 7009)
     _ = start_command(recorded)
     for _ in 0..2 {
@@ -205,7 +193,7 @@ test "a repeat of a saved score is already scored, and a new tablet gets its jud
 }
 
 test "a judge keeps their deadline, unless it's within two resends of the restart" with scenarios {
-  with_volcano(() => {
+  with_round(two_reserves, () => {
     first = start_round(recorded)
     accept("ann")
     kill(first)
@@ -218,7 +206,7 @@ test "a judge keeps their deadline, unless it's within two resends of the restar
 }
 
 test "no cutoff moves, whether it passes while the worker is down or soon after" with scenarios {
-  with_volcano(() => {
+  with_round(two_reserves, () => {
     first = start_round(recorded)
     accept("bo")
     expect score("bo", 80) == "recorded"
@@ -240,7 +228,7 @@ test "no cutoff moves, whether it passes while the worker is down or soon after"
 
 test "if the date is set back, the clock resumes at the last save and then runs by the new date"
     with scenarios {
-  with_volcano(() => {
+  with_round(two_reserves, () => {
     first = start_round(recorded)
     accept("bo")
     wait(50s)
@@ -259,6 +247,9 @@ test "if the date is set back, the clock resumes at the last save and then runs 
 
 fn saved_bytes() -> List<u8> { read_file_bytes("round.rec") else panic("there's a record") }
 
+// Ends the record as a crash might, with only the first two digits of one more line.
+fn add_cut_short_write() { write_file("round.rec", saved_bytes() + "12".bytes) }
+
 // Leaves a record whose last two writes are bo's score and cy's.
 fn save_two_scores() {
   first = start_round(recorded)
@@ -268,7 +259,7 @@ fn save_two_scores() {
 }
 
 test "a record with one changed digit is refused" with scenarios {
-  with_volcano(() => {
+  with_round(two_reserves, () => {
     save_two_scores()
     write_file("round.rec", saved_bytes().replace(`"bo",80`, `"bo",81`))
     expect_refused("round.json", "round.rec", "is damaged at line 2")
@@ -277,7 +268,7 @@ test "a record with one changed digit is refused" with scenarios {
 
 test "a last write that was cut short is dropped, and later runs can read what follows it"
     with scenarios {
-  with_volcano(() => {
+  with_round(two_reserves, () => {
     save_two_scores()
     whole = saved_bytes()
     torn = whole[..whole.size - each(1, 40)]
@@ -294,7 +285,7 @@ test "a last write that was cut short is dropped, and later runs can read what f
 }
 
 test "if the first write was cut short, a new round starts" with scenarios {
-  with_files(two_projects, () => {
+  with_round(two_projects, () => {
     write_file("round.rec", each("coll", `collect record 1: 119 6d0a083e {"finger`))
     expect_unscored(recorded, ["magnets", "volcano"], "overdue")
     expect_unscored(recorded, ["volcano", "magnets"], "carrying")
@@ -303,7 +294,7 @@ test "if the first write was cut short, a new round starts" with scenarios {
 
 test "of workers that start at once on a record, one runs and the others are refused"
     with scenarios {
-  with_volcano(() => {
+  with_round(two_reserves, () => {
     outcomes = simulate(only: [], () => tasks.map_index(3, _ => run_command(recorded)))
     refusal = CommandResult {
       exit_code: 2,
@@ -316,14 +307,14 @@ test "of workers that start at once on a record, one runs and the others are ref
 }
 
 test "a record that can't be written is refused, and left as it was" with scenarios {
-  with_volcano(() => {
+  with_round(two_reserves, () => {
     match each("missing", "empty", "whole", "cut short") {
       "missing" => {}
       "empty" => write_file("round.rec", "")
       "whole" => save_two_scores()
       else => {
         save_two_scores()
-        write_file("round.rec", saved_bytes() + "12".bytes)
+        add_cut_short_write()
       }
     }
 
@@ -342,7 +333,7 @@ test "a record that can't be written is refused, and left as it was" with scenar
 
 test "if a score can't be saved, it gets no receipt and closes nothing, and the worker exits with 4"
     with scenarios {
-  with_volcano(() => {
+  with_round(two_reserves, () => {
     save_two_scores()
     second = start_command(recorded)
     accept("ann")
@@ -362,7 +353,7 @@ test "if a score can't be saved, it gets no receipt and closes nothing, and the 
 }
 
 test "a reserve who can't be saved is sent nothing" with scenarios {
-  with_volcano(() => {
+  with_round(two_reserves, () => {
     process = start_round(recorded)
     accept("ann")
     set_disk_fault(each(:full, :error))
@@ -372,7 +363,7 @@ test "a reserve who can't be saved is sent nothing" with scenarios {
 }
 
 test "a project whose finish can't be saved isn't reported as closed" with scenarios {
-  with_volcano(() => {
+  with_round(two_reserves, () => {
     save_two_scores()
     second = start_command(recorded)
     wait(60s)
@@ -391,7 +382,7 @@ test "a project whose finish can't be saved isn't reported as closed" with scena
 const first_version: [u8] = embed "../test/first_version.rec"
 
 test "a record that this format's first version wrote still opens" with scenarios {
-  with_files(two_projects, () => {
+  with_round(two_projects, () => {
     write_file("round.rec", first_version)
     start = journal.read(first_version).start else panic("it has one")
     scenarios.move_clock(start.date + 90.5s - Clock.now())
@@ -404,15 +395,14 @@ test "a record that this format's first version wrote still opens" with scenario
 }
 
 // In this round, only extra time lets anyone become overdue.
-fn short_round() -> Text {
-  two_projects
-    .replace("0.2,", `1.4, "resend_every_seconds": 0.1,`)
-    .replace("1.5", "0.8")
-    .replace("0.7", "0.4")
+const short_round = Setup {
+  ..two_projects.with_cutoff("volcano", 0.8s).with_cutoff("magnets", 0.4s),
+  answer_within_seconds: 1.4s,
+  resend_every_seconds: 0.1s,
 }
 
 test "extra time is kept by the record, where it can be raised but not lowered" with scenarios {
-  with_files(short_round(), () => {
+  with_round(short_round, () => {
     expect_unscored("round.json --extra-time 1.5", ["magnets", "volcano"], "overdue")
     expect_unscored("{recorded} --extra-time 1.5", ["magnets", "volcano"], "overdue")
     expect_unscored("{recorded} --extra-time 1.5", ["volcano", "magnets"], "carrying")
@@ -420,11 +410,11 @@ test "extra time is kept by the record, where it can be raised but not lowered" 
     expect_unscored(recorded, ["volcano", "magnets"], "extra time in seconds: 1.5\n")
 
     expect_unscored("{recorded} --extra-time 60", ["volcano", "magnets"], "seconds: 60\n")
-    write_file("round.rec", saved_bytes() + "12".bytes)
+    add_cut_short_write()
     expect_refused("round.json", "round.rec", "already has more extra time", "--extra-time 1.5")
     expect_unscored(recorded, ["volcano", "magnets"], "extra time in seconds: 60\n")
 
-    write_file("raised.json", short_round().replace("0.8", "2.3").replace("0.4", "1.9"))
+    short_round.with_cutoff("volcano", 2.3s).with_cutoff("magnets", 1.9s).write("raised.json")
     options = each("", "--extra-time 1", "--extra-time 60")
     expect_refused("raised.json", "round.rec", "is the record of a different round", options)
   })
@@ -436,20 +426,18 @@ const before_extra_time: List<Text> = [
 ]
 
 test "a record from before there was extra time can be given some" with scenarios {
-  with_files(short_round(), () => {
+  with_round(short_round, () => {
     write_file("round.rec", before_extra_time.join("\n") + "\n")
     outcome = run_command("{recorded} --extra-time 1.5")
     expect outcome.exit_code == 1 and outcome.stderr.contains("overdue")
     expect outcome.stdout
-      == report("incomplete", []).replace("volcano", "magnets")
-        + report("incomplete", [(2, "bo", 80)])
+      == report("incomplete", [], "magnets") + report("incomplete", [(2, "bo", 80)])
   })
 }
 
 test "extra time gives back an outage that ran past the cutoff, and later runs keep it"
     with scenarios {
-  with_volcano(() => {
-    write_file("round.json", round_file.replace("180", "3600"))
+  with_round(usual_round.with_cutoff("volcano", 3600s), () => {
     started = Clock.monotonic()
     first = start_round(recorded)
     accept("bo")
@@ -483,7 +471,7 @@ test "extra time gives back an outage that ran past the cutoff, and later runs k
 
 test "extra time reopens no project that has finished, nor one that it's too short for"
     with scenarios {
-  with_volcano(() => {
+  with_round(two_reserves, () => {
     save_two_scores()
     wait(1h)
     incomplete = report("incomplete", [(2, "bo", 80), (3, "cy", 70)])
@@ -496,7 +484,7 @@ test "extra time reopens no project that has finished, nor one that it's too sho
 }
 
 test "any extra time above 0 is saved and logged, and a project still closes early" with scenarios {
-  with_volcano(() => {
+  with_round(two_reserves, () => {
     (seconds, logged) = each(
       ("1200.0", "1200"),
       ("0.29", "0.29"),
@@ -537,7 +525,7 @@ fn entry_at(time: Duration, extra_time: Duration?, name: Str, event: round.Event
 }
 
 test "each saved change is replayed with the extra time that it was made with" with scenarios {
-  with_files(two_projects, () => {
+  with_round(two_projects, () => {
     write_record(1s, [
       entry_at(2s, none, "magnets", :cut_off),
       entry_at(5s, 10.5s, "volcano", :scored("bo", 80)),
@@ -554,7 +542,7 @@ test "each saved change is replayed with the extra time that it was made with" w
 }
 
 test "a record in which the extra time goes down is damaged" with scenarios {
-  with_files(two_projects, () => {
+  with_round(two_projects, () => {
     write_record(2s, [entry_at(1s, 1s, "volcano", :scored("bo", 80))])
     expect_refused("round.json", "round.rec", "is damaged at line 2")
     write_record(-1s, [])
@@ -564,8 +552,7 @@ test "a record in which the extra time goes down is damaged" with scenarios {
 
 test "a slow disk delays receipts and the report, but scores count from their arrival"
     with scenarios {
-  with_volcano(() => {
-    write_file("round.json", round_file.replace("180", "10"))
+  with_round(usual_round.with_cutoff("volcano", 10s), () => {
     process = start_round(recorded)
     for judge in ["ann", "bo", "cy"] { accept(judge) }
     set_disk_fault(:slow(20s))
@@ -580,7 +567,7 @@ test "a slow disk delays receipts and the report, but scores count from their ar
 }
 
 test "a signal while the record is being opened still gets the projects reported" with scenarios {
-  with_volcano(() => {
+  with_round(two_reserves, () => {
     set_disk_fault(:slow(5s))
     process = start_command(recorded)
     wait(1s)
@@ -606,14 +593,14 @@ fn play(judge: Str) -> Heard {
 test "however the worker stops, the next run bears out its receipts, assignments and reports"
     with scenarios {
   set_time_limit(120s)
-  with_volcano(() => {
+  with_round(two_reserves, () => {
     scene.switch_on_tablets()
     carries_on = each(false, true)
     if carries_on {
       earlier = start_command(recorded)
       accept("ann")
       kill(earlier)
-      write_file("round.rec", saved_bytes() + "12".bytes)
+      add_cut_short_write()
     }
 
     (first, heard) = simulate(() => {
@@ -655,7 +642,7 @@ test "however the worker stops, the next run bears out its receipts, assignments
 }
 
 test "nothing is sent until the extra time is saved" with scenarios {
-  with_volcano(() => {
+  with_round(two_reserves, () => {
     if each(false, true) { save_two_scores() } else { scene.switch_on_tablets() }
     set_disk_fault(:slow(20s))
     _ = start_command("{recorded} --extra-time 600")
@@ -668,14 +655,14 @@ test "nothing is sent until the extra time is saved" with scenarios {
 
 test "however the worker stops, the next run has the extra time that it acted on" with scenarios {
   set_time_limit(120s)
-  with_volcano(() => {
+  with_round(two_reserves, () => {
     scene.switch_on_tablets()
     carries_on = each(false, true)
     if carries_on {
       earlier = start_command("{recorded} --extra-time 10")
       accept("ann")
       kill(earlier)
-      write_file("round.rec", saved_bytes() + "12".bytes)
+      add_cut_short_write()
       wait(200s)
     }
 
@@ -700,13 +687,13 @@ test "however the worker stops, the next run has the extra time that it acted on
   })
 }
 
-const one_project = `
-  {"answer_within_seconds": 7200, "resend_every_seconds": 0.1,
-   "judges": [{"name": "ann", "tablet": "127.0.0.1:7001"}, {"name": "bo", "tablet": "127.0.0.1:7002"},
-              {"name": "cy", "tablet": "127.0.0.1:7003"}, {"name": "ray", "tablet": "127.0.0.1:7004"}],
-   "reserves": ["ray"],
-   "projects": [{"name": "volcano", "judges": ["ann", "bo", "cy"], "conflicts": [], "cutoff_seconds": 0.8}]}
-  `
+const one_project = Setup {
+  answer_within_seconds: 2h,
+  resend_every_seconds: 0.1s,
+  judges: listed(["ann", "bo", "cy", "ray"]),
+  reserves: ["ray"],
+  projects: [ProjectSetup { name: "volcano", cutoff_seconds: 0.8s }],
+}
 
 const one_score: List<Text> = [
   `collect record 1: 119 c7355af3 {"fingerprint":"cc4184e74ad98e886d739b37b0cd787a27e02e069214022f8620dd7dbfb9329d","date":"2099-01-06T09:00:00.000001Z"}`,
@@ -716,9 +703,9 @@ const one_score: List<Text> = [
 const dropped_line = "the record's end was unreadable, and may have held scores; bytes dropped: "
 
 test "zeros that are dropped from a record's end are logged, unless it's refused" with scenarios {
-  with_files(one_project, () => {
+  with_round(one_project, () => {
     write_file("round.rec", concat([one_score.join("\n"), "\n", List.filled(385, u8(0))]))
-    write_file("other.json", one_project.replace("0.8", "0.9"))
+    one_project.with_cutoff("volcano", 0.9s).write("other.json")
     expect_refused("other.json", "round.rec", "is the record of a different round")
 
     outcome = run_command(recorded)
@@ -728,7 +715,7 @@ test "zeros that are dropped from a record's end are logged, unless it's refused
 }
 
 test "dropped bytes are logged even if a new round then starts" with scenarios {
-  with_files(one_project, () => {
+  with_round(one_project, () => {
     write_file("round.rec", `collect record 1: 119 c7355af3 {"fingerprint":"`)
     expect run_command(recorded) == CommandResult {
       exit_code: 1,
@@ -745,7 +732,7 @@ test "however a record's end is lost, a run that goes on logs just the bytes tha
   kept: Position,
   zeros: Zeros,
 ) with scenarios {
-  with_files(two_projects, () => {
+  with_round(two_projects, () => {
     last_line_start = (first_version[..kept].find_last('\n') else -1) + 1
     before = first_version[..each(kept, last_line_start)] + List.filled(each(0, zeros), u8(0))
     write_file("round.rec", before)

@@ -1,25 +1,18 @@
 // These tests run the real main on a simulated machine, and read what it says that a restart cost.
 import server/scenarios { run_command, start_command, wait, write_file }
-import ./main
-import ./scene { next_message, report, score }
+import ./scene { ProjectSetup, Setup, listed, next_message, report, score, with_round }
 
 const recorded = "round.json --record round.rec"
 
 // Each project has a name and a cutoff, and is judged by ann, bo and cy.
-fn with_projects(answer_within: Duration, projects: [(Text, Duration)], story: fn()) {
-  entries = projects.map(((name, cutoff)) => """
-    \{"name": "{name}", "judges": ["ann", "bo", "cy"], "conflicts": [],
-     "cutoff_seconds": {cutoff.float_seconds()}}
-    """)
-
-  round_file = """
-    \{"answer_within_seconds": {answer_within.seconds()}, "reserves": ["ray"],
-     "judges": [\{"name": "ann", "tablet": "127.0.0.1:7001"}, \{"name": "bo", "tablet": "127.0.0.1:7002"},
-                \{"name": "cy", "tablet": "127.0.0.1:7003"}, \{"name": "ray", "tablet": "127.0.0.1:7005"}],
-     "resend_every_seconds": 20, "projects": [{entries.join(",")}]}
-    """
-
-  scenarios.run(main.main, autostart: false, files: [("round.json", round_file)], story)
+fn round_of(answer_within: Duration, projects: [(Text, Duration)]) -> Setup {
+  Setup {
+    answer_within_seconds: answer_within,
+    resend_every_seconds: 20s,
+    judges: listed(["ann", "bo", "cy", "ray"]),
+    reserves: ["ray"],
+    projects: projects.map(((name, cutoff)) => ProjectSetup { name, cutoff_seconds: cutoff }),
+  }
 }
 
 const an_hour_in: List<Text> = [
@@ -28,7 +21,7 @@ const an_hour_in: List<Text> = [
 ]
 
 test "a restart logs where the clock resumes, rounded down" with scenarios {
-  with_projects(2h, [("volcano", 3601.5s)], () => {
+  with_round(round_of(2h, [("volcano", 3601.5s)]), () => {
     write_file("round.rec", an_hour_in.join("\n") + "\n")
     outcome = run_command(recorded)
     expect outcome.exit_code == 1 and outcome.stdout == report("incomplete", [(2, "bo", 80)])
@@ -50,7 +43,7 @@ const years_ago: List<Text> = [
 
 fn with_old_round(story: fn()) {
   names = List.filled_by(12, number => "p{number}")
-  with_projects(10s, (["magnets", "volcano"] + names).map(name => (copy name, 1m)), () => {
+  with_round(round_of(10s, (["magnets", "volcano"] + names).map(name => (copy name, 1m))), () => {
     write_file("round.rec", years_ago.join("\n") + "\n")
     story()
   })
@@ -91,7 +84,7 @@ test "over any series of restarts, each log begins with just what that restart c
 ) with scenarios {
   names: List<Text> = ["volcano", "lemons", "mold"]
   projects = List.filled_by(3, at => (copy names[at], 1m * cutoffs[at] + 30s))
-  with_projects(1s, projects + [("magnets", 30s)], () => {
+  with_round(round_of(1s, projects + [("magnets", 30s)]), () => {
     started = Clock.monotonic()
     play_first_run()
 
@@ -140,7 +133,7 @@ test "over any series of restarts, each log begins with just what that restart c
 }
 
 test "extra time that comes after a project's finish is logged as too late" with scenarios {
-  with_projects(2h, [("volcano", 3601.5s)], () => {
+  with_round(round_of(2h, [("volcano", 3601.5s)]), () => {
     write_file("round.rec", an_hour_in.join("\n") + "\n")
     earlier = run_command(recorded)
     outcome = run_command("{recorded} --extra-time 60")
