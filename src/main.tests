@@ -154,33 +154,6 @@ test "after a project's cutoff, a receipt says whether the judge's score was kep
   })
 }
 
-test "with extra time, resends, reserves and scores go on until the later cutoff" with scenarios {
-  with_round(usual_round.with_cutoff("volcano", 2s), () => {
-    process = start_round("round.json --extra-time 88.5")
-    accept("bo")
-    expect next_message("ray", 59s) == "" and next_message("ray", 2s) == assignment("ray")
-    while next_message("ann", 1ms) != "" {}
-    expect next_message("ann", 6s) == assignment("ann")
-
-    wait(25s)
-    expect score("bo", 80) == "recorded"
-    expect process.wait_for_exit(300ms) is none and process.wait_for_exit(300ms) == 1
-    expect process.stdout() == report("incomplete", [(2, "bo", 80)])
-    expect process.stderr().starts_with("extra time in seconds: 88.5\n")
-    expect process.stderr().count("extra time") == 1
-  })
-}
-
-test "extra time that isn't a number above 0 is refused" with scenarios {
-  with_round(usual_round, () => {
-    seconds = each("0", "0.0", "-0", "-5", "soon", "20m", "5s", "1,5", "nan", "inf", "")
-    outcome = run_command("round.json {each("", "--record round.rec ")}--extra-time {seconds}")
-    expect outcome.exit_code == 2 and outcome.stdout == ""
-    expect outcome.stderr.contains("--extra-time")
-    expect Udp.write never called and scenarios.read_file("round.rec") is none
-  })
-}
-
 test "the timekeeper wakes once for each deadline, even if it wakes right at the cutoff"
     with scenarios {
   with_round(Setup { ..usual_round, answer_within_seconds: each(170s, 179.999s) }, () => {

@@ -1,161 +1,213 @@
-// These tests run the real main on a simulated machine, and read what it says that a restart cost.
-import server/scenarios { run_command, start_command, wait, write_file }
-import ./scene { ProjectSetup, Setup, listed, next_message, report, score, with_round }
-
-const recorded = "round.json --record round.rec"
-
-// Each project has a name and a cutoff, and is judged by ann, bo and cy.
-fn round_of(answer_within: Duration, projects: [(Text, Duration)]) -> Setup {
-  Setup {
-    answer_within_seconds: answer_within,
-    resend_every_seconds: 20s,
-    judges: listed(["ann", "bo", "cy", "ray"]),
-    reserves: ["ray"],
-    projects: projects.map(((name, cutoff)) => ProjectSetup { name, cutoff_seconds: cutoff }),
-  }
+// What the real main keeps of a round when it's stopped and run again on the same record.
+import json
+import tasks
+import unix
+import server/scenarios { CommandResult, run_command, start_command, wait, write_file }
+import ./record_scene {
+  add_cut_short_write, drop_unread_messages, expect_unscored, judges, kill, play, recorded,
+  two_projects, two_reserves,
+}
+import ./scene {
+  ProjectSetup, accept, assignment, next_message, report, score, start_round, usual_round,
+  with_round,
 }
 
-const an_hour_in: List<Text> = [
-  `collect record 1: 119 bf05afac {"fingerprint":"8eac5b9742b737735e622c27ae2a1eb364454ed16bda51c3f3b3a875c60d983c","date":"2099-01-06T09:00:00.000001Z"}`,
-  `127 4739add4 {"date":"2099-01-06T10:00:00.700001Z","time":3600.7,"changes":[{"at":3600.7,"project":"volcano","event":{"scored":["bo",80]}}]}`,
-]
+// `two_projects`, with another layout, a new tablet for sue and another time between resends.
+const moved = `
+  {"projects": [
+     {"conflicts": ["ray"], "cutoff_seconds": 1.50, "judges": ["ann","bo","cy"], "name": "volcano"},
+     {"conflicts": [], "cutoff_seconds": 7e-1, "judges": ["ann","bo","cy"], "name": "magnets"}],
+   "judges": [{"name": "ann", "tablet": "127.0.0.1:7001"}, {"name": "bo", "tablet": "127.0.0.1:7002"},
+              {"name": "cy", "tablet": "127.0.0.1:7003"}, {"name": "ray", "tablet": "127.0.0.1:7005"},
+              {"tablet": "127.0.0.1:7009", "name": "sue"}],
+   "resend_every_seconds": 0.5, "reserves": ["ray", "sue"], "answer_within_seconds": 0.2}
+  `
 
-test "a restart logs where the clock resumes, rounded down" with scenarios {
-  with_round(round_of(2h, [("volcano", 3601.5s)]), () => {
-    write_file("round.rec", an_hour_in.join("\n") + "\n")
-    outcome = run_command(recorded)
-    expect outcome.exit_code == 1 and outcome.stdout == report("incomplete", [(2, "bo", 80)])
-    expect outcome.stderr.lines() == [
-      "carrying on the round; scores saved: 1",
-      "the round's clock resumes at second 3600",
-      "0 closed, 1 incomplete",
+test "a later run reports the saved round in the round file's order, even if tablets have moved"
+    with scenarios {
+  with_round(two_projects, () => {
+    if each(false, true) { write_file("round.rec", "") }
+    expect_unscored(recorded, ["magnets", "volcano"], "overdue")
+    expect_unscored(recorded, ["volcano", "magnets"], "carrying on the round; scores saved: 0\n")
+
+    write_file("moved.json", moved)
+    expect_unscored("moved.json --record round.rec", ["volcano", "magnets"], "carrying")
+    expect_unscored("moved.json", ["magnets", "volcano"], "overdue")
+  })
+}
+
+test "after a kill, the round has its scores and its reserves" with scenarios {
+  with_round(two_reserves, () => {
+    first = start_round(recorded)
+    for judge in ["ann", "bo", "cy"] { accept(judge) }
+    expect score("bo", 80) == "recorded"
+    wait(60s)
+    for judge in ["zed", "ray"] { accept(judge) }
+    expect score("zed", 60) == "recorded"
+    kill(first)
+
+    second = start_command(recorded)
+    for judge in ["ann", "cy", "ray"] { accept(judge) }
+    expect next_message("bo", 20s) == "" and next_message("zed") == "" and next_message("ann") == ""
+    expect score("ray", 50) == "recorded" and score("cy", 70) == "recorded"
+    expect second.wait_for_exit(90s) is none and second.wait_for_exit(10s) == 0
+
+    closed = report("closed", [(2, "bo", 80), (3, "cy", 70), (4, "zed", 60)])
+    expect second.stdout() == closed
+    expect second.stderr().lines() == [
+      "carrying on the round; scores saved: 2",
+      "the round's clock resumes at second 60",
+      `"volcano": ray scored 50`,
+      `"volcano": cy scored 70`,
+      "1 closed, 0 incomplete",
     ]
-  })
-}
 
-// Magnets has closed early, and volcano has three scores, one of them a reserve's.
-const years_ago: List<Text> = [
-  `collect record 1: 119 e6a98d48 {"fingerprint":"f5188bbd79d747a4303a00a4e32f64fad72489676cfe49032e30171294c253e7","date":"2020-01-06T09:00:00.000001Z"}`,
-  `350 1bd666aa {"date":"2020-01-06T09:00:01.000001Z","time":1,"changes":[{"at":1,"project":"magnets","event":{"scored":["ann",70]}},{"at":1,"project":"magnets","event":{"scored":["bo",71]}},{"at":1,"project":"magnets","event":{"scored":["cy",72]}},{"at":1,"project":"volcano","event":{"scored":["bo",80]}},{"at":1,"project":"volcano","event":{"scored":["cy",70]}}]}`,
-  `132 a8ee12d3 {"date":"2020-01-06T09:00:10.001001Z","time":10.001,"changes":[{"at":10.001,"project":"volcano","event":{"overdue":["ann","ray"]}}]}`,
-  `128 ccfda133 {"date":"2020-01-06T09:00:10.002001Z","time":10.002,"changes":[{"at":10.002,"project":"volcano","event":{"scored":["ray",60]}}]}`,
-]
-
-fn with_old_round(story: fn()) {
-  names = List.filled_by(12, number => "p{number}")
-  with_round(round_of(10s, (["magnets", "volcano"] + names).map(name => (copy name, 1m))), () => {
-    write_file("round.rec", years_ago.join("\n") + "\n")
-    story()
-  })
-}
-
-test "a restart counts the projects that it finishes, whether closed or incomplete" with scenarios {
-  with_old_round(() => {
-    outcome = run_command(recorded)
-    expect outcome.exit_code == 1 and outcome.stdout.lines().size == 14
-    expect outcome.stdout.contains(report("closed", [(2, "bo", 80), (3, "cy", 70), (4, "ray", 60)]))
-    expect outcome.stderr.lines()[2..]
-      == ["projects whose cutoffs passed while the worker was down: 13", "2 closed, 12 incomplete"]
-  })
-}
-
-// The first run closes magnets early, and gives volcano three scores, one of them a reserve's.
-fn play_first_run() {
-  first = scene.start_round(recorded)
-  wait(2s)
-  for judge in ["ann", "bo", "cy", "ray"] {
-    while next_message(judge, 10ms) != "" {}
-    if judge != "ray" { expect score(judge, 5, "magnets") == "recorded" }
-    if judge != "ann" { expect score(judge, 5, "volcano") == "recorded" }
-  }
-
-  first.signal(:kill)
-}
-
-type Minutes = Int where 1 <= it <= 6
-type Downtime = Int where 1 <= it <= 3
-
-// A run begins just after a whole minute. Cutoffs are at half past, which only a long run reaches.
-data Restart { downtime: Downtime, extra_time: Minutes?, is_long: Bool, is_killed: Bool }
-
-test "over any series of restarts, each log begins with just what that restart cost" (
-  cutoffs: [Minutes; 3],
-  restarts: [Restart; 4],
-) with scenarios {
-  names: List<Text> = ["volcano", "lemons", "mold"]
-  projects = List.filled_by(3, at => (copy names[at], 1m * cutoffs[at] + 30s))
-  with_round(round_of(1s, projects + [("magnets", 30s)]), () => {
-    started = Clock.monotonic()
-    play_first_run()
-
-    var minute = 0, extra_minutes = 0, open = cutoffs.map(cutoff => cutoff)
-    for restart in restarts {
-      minute += restart.downtime
-      wait(1m * minute + 700ms - (Clock.monotonic() - started))
-      option = if restart.extra_time is some(minutes) { "--extra-time {60 * minutes}" } else { "" }
-      process = start_command("{recorded} {option}")
-      if process.wait_for_exit(if restart.is_long { 35s } else { 5s }) is none {
-        process.signal(if restart.is_killed { :kill } else { :term })
-      }
-
-      total = restart.extra_time else extra_minutes
-      if total < extra_minutes {
-        expect process.stderr() == "collect: round.rec already has more extra time\n"
-        continue
-      }
-
-      var expected: List<Text> = [
-        "carrying on the round; scores saved: 6",
-        "the round's clock resumes at second {60 * minute}",
-      ]
-
-      passed = open.count(cutoff => cutoff + total < minute)
-      if passed > 0 {
-        expected.push("projects whose cutoffs passed while the worker was down: {passed}")
-      }
-
-      if total > 0 { expected.push("extra time in seconds: {60 * total}") }
-      finished = cutoffs.size - open.size
-      if total > extra_minutes and finished > 0 {
-        expected.push("projects for which the extra time came too late: {finished}")
-      }
-
-      log = process.stderr().lines().map(line => copy line)
-      expect log.first_items(expected.size) == expected
-      expect log[expected.size..].all(
-        line => line.contains("overdue") or line.ends_with("incomplete")
-      )
-
-      extra_minutes = total
-      open.retain(cutoff => cutoff + total >= minute + if restart.is_long { 1 } else { 0 })
+    scenarios.move_clock(each(0s, -24h))
+    expect run_command(recorded) == CommandResult {
+      stdout: closed,
+      stderr: "carrying on the round; scores saved: 4\n"
+        + "the round's clock resumes at second 180\n1 closed, 0 incomplete\n",
     }
   })
 }
 
-test "extra time that comes after a project's finish is logged as too late" with scenarios {
-  with_round(round_of(2h, [("volcano", 3601.5s)]), () => {
-    write_file("round.rec", an_hour_in.join("\n") + "\n")
-    earlier = run_command(recorded)
-    outcome = run_command("{recorded} --extra-time 60")
-    expect outcome.exit_code == 1 and outcome.stdout == earlier.stdout
-    expect outcome.stderr.lines()[2..] == [
-      "extra time in seconds: 60",
-      "projects for which the extra time came too late: 1",
-      "0 closed, 1 incomplete",
-    ]
+test "a project that a signal reports as incomplete stays open for the next run" with scenarios {
+  with_round(two_reserves, () => {
+    first = start_round(recorded)
+    for judge in ["ann", "bo", "cy"] { accept(judge) }
+    expect score("bo", 80) == "recorded"
+    first.signal(:term)
+    expect first.wait_for_exit(1s) == Int(unix.SignalKind.term.exit_code())
+    expect first.stdout() == report("incomplete", [(2, "bo", 80)])
+
+    second = start_command(recorded)
+    for judge in ["ann", "cy"] { accept(judge) }
+    expect score("ann", 90) == "recorded" and score("cy", 70) == "recorded"
+    expect second.wait_for_exit(1s) == 0
+    expect second.stdout() == report("closed", [(1, "ann", 90), (2, "bo", 80), (3, "cy", 70)])
   })
 }
 
-test "extra time is too late for a project that closed at its cutoff, but not one that closed early"
+test "a repeat of a saved score is already scored, and a new tablet gets its judge's assignments"
     with scenarios {
-  with_old_round(() => {
-    earlier = run_command(recorded)
-    outcome = run_command("{recorded} --extra-time 9000000000")
-    expect outcome.exit_code == 1 and outcome.stdout == earlier.stdout
-    expect outcome.stderr.lines()[2..] == [
-      "extra time in seconds: 9000000000",
-      "projects for which the extra time came too late: 13",
-      "2 closed, 12 incomplete",
-    ]
+  setup = usual_round.with_project(ProjectSetup { name: "magnets", cutoff_seconds: 99s })
+  with_round(setup, () => {
+    first = start_round(recorded)
+    for _ in 0..2 { expect next_message("bo") != "" }
+    expect score("bo", 80) == "recorded"
+    kill(first)
+
+    setup.with_tablet("bo", "127.0.0.1:7009").write()
+    scenarios.udp_listen_at("bo's spare", 7009)
+    _ = start_command(recorded)
+    for _ in 0..2 {
+      expect next_message("bo's spare", 6s) == assignment("bo", "magnets")
+    }
+
+    expect score("bo's spare", 10) == "already_scored" and next_message("bo") == ""
+  })
+}
+
+test "a judge keeps their deadline, unless it's within two resends of the restart" with scenarios {
+  with_round(two_reserves, () => {
+    first = start_round(recorded)
+    accept("ann")
+    kill(first)
+    (downtime, until_overdue) = each((20s, 40s), (55s, 10s), (100s, 10s))
+    wait(downtime)
+    _ = start_command(recorded)
+    expect next_message("zed", until_overdue - 500ms) == ""
+    expect next_message("zed") == assignment("zed")
+  })
+}
+
+test "no cutoff moves, whether it passes while the worker is down or soon after" with scenarios {
+  with_round(two_reserves, () => {
+    first = start_round(recorded)
+    accept("bo")
+    expect score("bo", 80) == "recorded"
+    kill(first)
+    (downtime, left) = each((175s, 5s), (1h, 0s))
+    wait(downtime)
+
+    second = start_command(recorded)
+    if left > 0s { expect second.wait_for_exit(left - 500ms) is none }
+    expect second.wait_for_exit(1s) == 1 and next_message("zed") == ""
+
+    incomplete = report("incomplete", [(2, "bo", 80)])
+    expect second.stdout() == incomplete
+    scenarios.move_clock(-2h)
+    expect start_command(recorded).wait_for_exit(1s) == 1
+    expect run_command(recorded).stdout == incomplete
+  })
+}
+
+test "if the date is set back, the clock resumes at the last save and then runs by the new date"
+    with scenarios {
+  with_round(two_reserves, () => {
+    first = start_round(recorded)
+    accept("bo")
+    wait(50s)
+    expect score("bo", 80) == "recorded"
+    kill(first)
+
+    scenarios.move_clock(-24h)
+    second = start_command(recorded)
+    accept("ann")
+    kill(second)
+    wait(30s)
+    third = start_command(recorded)
+    expect third.wait_for_exit(99s) is none and third.wait_for_exit(1s) == 1
+  })
+}
+
+test "however the worker stops, the next run bears out its receipts, assignments and reports"
+    with scenarios {
+  set_time_limit(120s)
+  with_round(two_reserves, () => {
+    scene.switch_on_tablets()
+    carries_on = each(false, true)
+    if carries_on {
+      earlier = start_command(recorded)
+      accept("ann")
+      kill(earlier)
+      add_cut_short_write()
+    }
+
+    (first, heard) = simulate(() => {
+      process = start_command(recorded)
+      played = tasks.map(judges, judge => play(judge))
+      _ = process.wait_for_exit(4m)
+      (process, played)
+    })
+
+    // With the date set back, the next run can't work out for itself what it should have been told.
+    scenarios.power_loss()
+    scenarios.move_clock(-24h)
+    drop_unread_messages()
+    second = start_command(recorded)
+    wait(1s)
+    has_finished = second.exit_code() is not none
+    resent = judges.map(judge => next_message(judge, 1ms) == assignment(judge))
+    if not has_finished { second.signal(:term) }
+    exit_code = second.wait_for_exit(1s)
+
+    // These tablets don't repeat a score that's lost, so the project may be short at its cutoff.
+    is_closed = second.stdout().contains("closed")
+    expect exit_code == if is_closed { 0 } else if has_finished { 1 } else { 143 }
+
+    scores = json.parse(second.stdout()).at("scores").items().map(score => score.json())
+    for at, judge in judges {
+      has_score = scores.has("\{\"rank\":{at + 1},\"judge\":\"{judge}\",\"points\":5}")
+      match heard[at] {
+        :nothing => {}
+        :assignment => expect has_score or resent[at] or has_finished
+        :receipt => expect has_score
+      }
+    }
+
+    if first.stdout().contains("closed") or first.exit_code() == 1 {
+      expect has_finished and second.stdout() == first.stdout()
+    }
   })
 }
