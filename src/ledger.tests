@@ -42,6 +42,20 @@ test "a reserve is told of a project only once they're saved" {
   expect ledger.take_assignment("ray") == "volcano"
 }
 
+test "a deadline's finishes are saved ahead of its reserves, whatever the projects' order" {
+  projects = [("volcano", 30m), ("magnets", 5m)].map(
+    ((name, cutoff)) => Project.new(name, ["ann", "bo", "cy"], [], cutoff, 10m)
+  )
+  var ledger = Ledger.new(Round.new(projects, ["ray"]), has_record: true)
+  _ = ledger.advance(11m)
+  expect ledger.take_unsaved() == [
+    Change { at: 11m, project: "magnets", event: :cut_off },
+    Change { at: 11m, project: "volcano", event: :overdue("ann", "ray") },
+    Change { at: 11m, project: "volcano", event: :overdue("bo", none) },
+    Change { at: 11m, project: "volcano", event: :overdue("cy", none) },
+  ]
+}
+
 test "a score that's saved after the cutoff counts from its arrival" {
   var ledger = volcano()
   for judge in ["ann", "bo", "cy"] { ledger.send_score(judge, 30m) }

@@ -39,6 +39,20 @@ test "a reserve's score counts only if the overdue judge misses the cutoff" with
   })
 }
 
+test "if each reserve has a conflict or is already judging, the log says so" with scenarios {
+  setup = Setup { ..usual_round, reserves: ["ray", "bo", "zed"] }
+  with_round(setup.with_conflicts("volcano", ["ray", "zed"]), () => {
+    outcome = run_command("round.json")
+    expect outcome.exit_code == 1 and outcome.stdout == report("incomplete", [])
+    expect outcome.stderr.lines() == [
+      `"volcano": ann is overdue, and no reserve is eligible`,
+      `"volcano": bo is overdue, and no reserve is eligible`,
+      `"volcano": cy is overdue, and no reserve is eligible`,
+      "0 closed, 1 incomplete",
+    ]
+  })
+}
+
 test "repeats, strangers and nonsense change nothing, and a short project keeps its scores"
     with scenarios {
   with_round(usual_round, () => {
@@ -90,7 +104,8 @@ test "setting the machine's date moves no deadline and no reply" with scenarios 
 }
 
 test "a round with no projects ends at once" with scenarios {
-  with_round(Setup { answer_within_seconds: 1s, judges: [], reserves: [], projects: [] }, () => {
+  nobody = Setup { answer_within_seconds: 1s, judges: [], reserves: [], projects: [] }
+  with_round(each(nobody, Setup { ..usual_round, projects: [] }), () => {
     expect run_command("round.json") == CommandResult { stderr: "0 closed, 0 incomplete\n" }
   })
 }

@@ -24,7 +24,7 @@ const one_project = Setup {
   projects: [ProjectSetup { name: "volcano", cutoff_seconds: 0.8s }],
 }
 
-// This record and the next are dated in the future, so the clock resumes at their last write.
+// This record and the next two are dated in the future, so the clock resumes at their last write.
 const one_score: List<Text> = [
   `collect record 1: 119 c7355af3 {"fingerprint":"cc4184e74ad98e886d739b37b0cd787a27e02e069214022f8620dd7dbfb9329d","date":"2099-01-06T09:00:00.000001Z"}`,
   `121 b71c484d {"date":"2099-01-06T09:00:00.100001Z","time":0.1,"changes":[{"at":0.1,"project":"volcano","event":{"scored":["bo",80]}}]}`,
@@ -33,6 +33,14 @@ const one_score: List<Text> = [
 const an_hour_in: List<Text> = [
   `collect record 1: 119 bf05afac {"fingerprint":"8eac5b9742b737735e622c27ae2a1eb364454ed16bda51c3f3b3a875c60d983c","date":"2099-01-06T09:00:00.000001Z"}`,
   `127 4739add4 {"date":"2099-01-06T10:00:00.700001Z","time":3600.7,"changes":[{"at":3600.7,"project":"volcano","event":{"scored":["bo",80]}}]}`,
+]
+
+const one_cut_off: List<Text> = [
+  `collect record 1: 119 52b3efed {"fingerprint":"f793536a7282bf2a986e2245ea87ed68cf075e7f25bb3b95eb5351553c7276a3","date":"2099-01-06T09:00:00.000001Z"}`,
+  `118 0e7adaf5 {"date":"2099-01-06T09:00:01.000001Z","time":1,"changes":[{"at":1,"project":"magnets","event":{"scored":["ann",93]}}]}`,
+  `114 1ce1c507 {"date":"2099-01-06T09:00:02.001001Z","time":2.001,"changes":[{"at":2.001,"project":"magnets","event":"cut_off"}]}`,
+  `116 1bae83c9 {"date":"2099-01-06T09:00:03.000001Z","time":3,"changes":[{"at":3,"project":"lemons","event":{"scored":["cy",75]}}]}`,
+  `119 830482e7 {"date":"2099-01-06T09:00:20.000001Z","time":20,"changes":[{"at":20,"project":"volcano","event":{"scored":["bo",80]}}]}`,
 ]
 
 // Magnets has closed early, and volcano has three scores, one of them a reserve's.
@@ -72,6 +80,29 @@ type Downtime = Int where 1 <= it <= 3
 
 // A run begins just after a whole minute. Cutoffs are at half past, which only a long run reaches.
 data Restart { downtime: Downtime, extra_time: Minutes?, is_long: Bool, is_killed: Bool }
+
+test "the six opening lines come in their fixed order" with scenarios {
+  projects: List<(Text, Duration)> = [("volcano", 20s), ("lemons", 5s), ("magnets", 2s)]
+  judges = listed(["ann", "bo", "cy", "ray", "sue"])
+  with_round(Setup { ..round_of(10m, projects), judges, reserves: ["ray", "sue"] }, () => {
+    write_file("round.rec", one_cut_off.join("\n") + "\n120 0bad")  // The last write is cut short.
+    outcome = run_command("{recorded} --extra-time 1")
+    expect outcome.exit_code == 1
+    expect outcome.stdout
+      == report("incomplete", [(3, "cy", 75)], "lemons")
+        + report("incomplete", [(1, "ann", 93)], "magnets")
+        + report("incomplete", [(2, "bo", 80)])
+    expect outcome.stderr.lines() == [
+      "{dropped_line}8",
+      "carrying on the round; scores saved: 3",
+      "the round's clock resumes at second 20",
+      "projects whose cutoffs passed while the worker was down: 1",
+      "extra time in seconds: 1",
+      "projects for which the extra time came too late: 1",
+      "0 closed, 3 incomplete",
+    ]
+  })
+}
 
 test "zeros that are dropped from a record's end are logged, unless it's refused" with scenarios {
   with_round(one_project, () => {

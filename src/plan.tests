@@ -81,6 +81,10 @@ test "a round file that contradicts itself is refused" with scenarios {
       == "project volcano: ann is assigned twice"
     expect refusal(usual_round.with_panel("volcano", ["ann", "bo", "zed"]))
       == "project volcano: zed is assigned, but has a conflict"
+    expect refusal(usual_round.with_conflicts("volcano", ["bo"]))
+      == "project volcano: bo is assigned, but has a conflict"
+    expect refusal(usual_round.with_conflicts("volcano", ["Ray"]))
+      == "project volcano: Ray isn't among the judges"
     expect refusal(usual_round.with_project(ProjectSetup { name: "volcano", cutoff_seconds: 9s }))
       == "there are two projects named volcano"
   })

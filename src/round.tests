@@ -67,6 +67,12 @@ test "each project has its own cutoff, and is reported once" {
   expect round.take_report() is none and round.next_deadline() is none
 }
 
+test "a shutdown reports in the order of the projects, whether or not their cutoffs have passed" {
+  var round = Round.new([fair("a", ["ann", "bo", "cy"]), fair("b", ["ann", "bo", "cy"], 5m)], [])
+  round.shut_down(6m)
+  for name in ["a", "b"] { expect round.take_report()?.project == name }
+}
+
 fn change(at: Duration, name: Str, event: Event) -> Change { Change { at, project: name, event } }
 
 test "replaying a round's changes brings back its scores, ranks and finishes" {
