@@ -22,15 +22,15 @@ table Judge | delay: Duration {
 fn Judge.port(self) -> net.Port { net.Port.of(7000 + Int(self)) else panic("it's in range") }
 
 // The last column is the report's status, and the rank and judge of each of its scores.
-table Entry | judges: Str   | conflicts: Str | outcome: Str {
-  prompt    | "cy bo ann"   | ""             | "closed 1:cy 2:bo 3:ann"
-  late      | "lee ann bo"  | "sue"          | "closed 1:lee 2:ann 3:bo"
-  absent    | "ann mia bo"  | "ray"          | "closed 1:ann 3:bo 4:sue"
-  judging   | "sue mia ann" | ""             | "closed 1:sue 3:ann 4:ray"
-  short     | "mia ned cy"  | "ray"          | "incomplete 3:cy 4:sue"
+table Project | judges: Str   | conflicts: Str | outcome: Str {
+  prompt      | "cy bo ann"   | ""             | "closed 1:cy 2:bo 3:ann"
+  late        | "lee ann bo"  | "sue"          | "closed 1:lee 2:ann 3:bo"
+  absent      | "ann mia bo"  | "ray"          | "closed 1:ann 3:bo 4:sue"
+  judging     | "sue mia ann" | ""             | "closed 1:sue 3:ann 4:ray"
+  short       | "mia ned cy"  | "ray"          | "incomplete 3:cy 4:sue"
 }
 
-fn points_for(entry: Entry, judge: Judge) -> Int { 10 * Int(entry) + Int(judge) }
+fn points_for(project: Project, judge: Judge) -> Int { 10 * Int(project) + Int(judge) }
 
 fn fair_round() -> Setup {
   Setup {
@@ -41,10 +41,10 @@ fn fair_round() -> Setup {
       tablet: "127.0.0.1:{judge.port().number()}",
     }),
     reserves: ["ray", "sue"],
-    projects: Entry.all.map(entry => ProjectSetup {
-      name: entry.name,
-      judges: entry.judges.words().map(name => copy name),
-      conflicts: entry.conflicts.words().map(name => copy name),
+    projects: Project.all.map(project => ProjectSetup {
+      name: project.name,
+      judges: project.judges.words().map(name => copy name),
+      conflicts: project.conflicts.words().map(name => copy name),
       cutoff_seconds: 70s,
     }),
   }
@@ -53,32 +53,32 @@ fn fair_round() -> Setup {
 // Acknowledges every assignment, and repeats each score until it gets a receipt.
 fn play_tablet(judge: Judge) {
   socket = net.listen_udp("127.0.0.1", judge.port())
-  var worker: net.Peer? = none, seen = Set<Entry>(), score_at = Map<Entry, MonotonicTime>()
+  var worker: net.Peer? = none, seen = Set<Project>(), score_at = Map<Project, MonotonicTime>()
   while not tasks.is_canceled() {
     var datagram = List<u8>()
     if tasks.limit_waits(1s, () => Udp.receive(socket, edit datagram, 1000)) is :ok(_, sender) {
       worker = sender
       message = json.parse(datagram)
-      entry = Entry.from_name(message.at("project").text()) else panic("an unknown project")
+      project = Project.from_name(message.at("project").text()) else panic("an unknown project")
       expect message.at("judge").text() == judge.name
-      expect not entry.conflicts.words().has(judge.name)
+      expect not project.conflicts.words().has(judge.name)
       if message.at("type").text() == "receipt" {
-        _ = score_at.swap_remove(entry)
+        _ = score_at.swap_remove(project)
       } else {
-        if seen.add(entry) { score_at[entry] = Clock.monotonic() + judge.delay }
+        if seen.add(project) { score_at[project] = Clock.monotonic() + judge.delay }
         _ = Udp.reply(
           socket,
           sender,
-          json.object().put("type", "ack").put("project", entry.name).finish(),
+          json.object().put("type", "ack").put("project", project.name).finish(),
         )
       }
     } else if worker is some(peer) {
-      for entry, at in score_at {
+      for project, at in score_at {
         if Clock.monotonic() < at { continue }
         score = json.object()
           .put("type", "score")
-          .put("project", entry.name)
-          .put("points", points_for(entry, judge))
+          .put("project", project.name)
+          .put("points", points_for(project, judge))
         _ = Udp.reply(socket, peer, score.finish())
       }
     }
@@ -93,20 +93,20 @@ fn run_fair() -> CommandResult {
 }
 
 fn expect_outcomes(run: CommandResult) {
-  var outcomes = Map<Entry, Text>()
+  var outcomes = Map<Project, Text>()
   for line in run.stdout.lines() {
     report = json.parse(line)
-    entry = Entry.from_name(report.at("project").text()) else panic("an unknown project")
-    expect not outcomes.has(entry)
-    outcomes[entry] = report.at("status").text()
+    project = Project.from_name(report.at("project").text()) else panic("an unknown project")
+    expect not outcomes.has(project)
+    outcomes[project] = report.at("status").text()
     for score in report.at("scores").items() {
       judge = Judge.from_name(score.at("judge").text()) else panic("an unknown judge")
-      expect score.at("points").int() == points_for(entry, judge)
-      outcomes[entry] += " {score.at("rank").int()}:{judge.name}"
+      expect score.at("points").int() == points_for(project, judge)
+      outcomes[project] += " {score.at("rank").int()}:{judge.name}"
     }
   }
 
-  expect outcomes == Map.of(Entry.all, entry => (entry, copy entry.outcome))
+  expect outcomes == Map.of(Project.all, project => (project, copy project.outcome))
   expect run.exit_code == 1
 }
 

@@ -2,30 +2,30 @@
 // until every link has said that it has read all that came before.
 import tasks
 
-pub type Progress {
+pub type ReadMarks {
   read_to: Map<Text, Duration> = Map(),  // for each judge whose socket is being listened to
   wanted: Duration = 0s,
 }
 
-pub fn Progress.new() -> Progress { Progress {} }
+pub fn ReadMarks.new() -> ReadMarks { ReadMarks {} }
 
-fn Progress.set_read_to(edit self, judge: Str, time: Duration) { @read_to[judge] = time }
+fn ReadMarks.set_read_to(edit self, judge: Str, time: Duration) { @read_to[judge] = time }
 
-fn Progress.remove(edit self, judge: Str) { _ = @read_to.swap_remove(judge) }
+fn ReadMarks.remove(edit self, judge: Str) { _ = @read_to.swap_remove(judge) }
 
-fn Progress.want(edit self, time: Duration) { @wanted = time }
+fn ReadMarks.want(edit self, time: Duration) { @wanted = time }
 
-fn Progress.is_behind(self, judge: Str) -> Bool {
+fn ReadMarks.is_behind(self, judge: Str) -> Bool {
   @read_to.get(judge) is some(reached) and reached < @wanted
 }
 
-fn Progress.have_all_read_to(self, time: Duration) -> Bool {
+fn ReadMarks.have_all_read_to(self, time: Duration) -> Bool {
   claim result == every _, reached in @read_to { reached >= time }
 
   @read_to.all((_, reached) => reached >= time)
 }
 
-pub shared port Inbox = Progress { set_read_to, remove, want, is_behind, have_all_read_to }
+pub shared port Inbox = ReadMarks { set_read_to, remove, want, is_behind, have_all_read_to }
 
 // This is woken when a link that's waiting for its tablet may have fallen behind.
 pub const asked = tasks.Notify.new()

@@ -112,14 +112,14 @@ pub fn Journal.cutoff_count(self) -> Int {
   @entries.sum(entry => entry.changes.count(change => change.event is :cut_off))
 }
 
-// Says that no write has more extra time than this.
-pub spec fn Journal.is_within(self, extra_time: Duration) -> Bool {
+// Says that no write has more than this.
+pub spec fn Journal.has_no_more_extra_time_than(self, extra_time: Duration) -> Bool {
   (@start?.extra_time else 0s) <= extra_time
     and every entry in @entries { (entry.extra_time else 0s) <= extra_time }
 }
 
 // Says that this is no extra time at all, or that some write has it.
-pub spec fn Journal.allows(self, extra_time: Duration) -> Bool {
+pub spec fn Journal.accounts_for_extra_time(self, extra_time: Duration) -> Bool {
   extra_time == 0s
     or @start?.extra_time == extra_time
     or any entry in @entries { entry.extra_time == extra_time }

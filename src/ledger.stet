@@ -24,8 +24,8 @@ pub type Ledger {
   // is.
   claim every method {
     if old @saved is some(previous) {
-      @saved is some(saved) and every name, entry in previous.projects {
-        saved.projects.get(name) is some(current) and loses_nothing(current, entry)
+      @saved is some(saved) and every name, project in previous.projects {
+        saved.projects.get(name) is some(current) and loses_nothing(current, project)
       }
     } else {
       @saved is none
@@ -54,9 +54,9 @@ pub fn Ledger.take_assignment(edit self, judge: Str) -> Text? {
 pub fn Ledger.take_report(edit self) -> Report? {
   claim Round.take_report returned result
   claim if result is some(report) {
-    (@saved else @live).projects.get(report.project) is some(entry)
-      and entry.status is not :open
-      and report.is_right_for(entry)
+    (@saved else @live).projects.get(report.project) is some(project)
+      and project.status is not :open
+      and report.is_right_for(project)
   }
 
   if edit @saved is some(saved) { saved.take_report() } else { @live.take_report() }
@@ -151,9 +151,9 @@ const earliest_time = Duration.from_seconds(Int.min_value())
 pub fn Ledger.stop_saving(edit self) {
   // It adds no score and closes no project.
   claim if old @saved is some(previous) {
-    @saved is some(saved) and every name, entry in previous.projects {
-      saved.projects[name].seats == entry.seats
-        and if entry.status is :open {
+    @saved is some(saved) and every name, project in previous.projects {
+      saved.projects[name].seats == project.seats
+        and if project.status is :open {
           saved.projects[name].status is :incomplete and @left_open.has(name)
         }
     }
@@ -204,8 +204,8 @@ pub fn Ledger.take_receipt(edit self, judge: Str) -> Receipt? {
   // project that the next run would have as open.
   claim if result is some(receipt) and @saved is some(saved) {
     match receipt.verdict {
-      :recorded | :already_scored => saved.projects.get(receipt.project) is some(entry)
-        and any seat in entry.seats { seat.judge == receipt.judge and seat.progress is :scored(_) }
+      :recorded | :already_scored => saved.projects.get(receipt.project) is some(project)
+        and any seat in project.seats { seat.judge == receipt.judge and seat.reply is :scored(_) }
       :too_late =>
         saved.projects.get(receipt.project)?.status != :open and not @left_open.has(receipt.project)
       :not_assigned => true

@@ -2,8 +2,8 @@ import ./project { Project, Score }
 
 // Ann, bo and cy are overdue after 10 minutes, and the cutoff is after 30.
 fn volcano() -> Ledger {
-  entry = Project.new("volcano", ["ann", "bo", "cy"], [], 30m, 10m)
-  Ledger.new(Round.new([entry], ["ray"]), has_record: true)
+  project = Project.new("volcano", ["ann", "bo", "cy"], [], 30m, 10m)
+  Ledger.new(Round.new([project], ["ray"]), has_record: true)
 }
 
 fn Ledger.save(edit self) {

@@ -62,11 +62,11 @@ data Terms is Json {
 data ProjectTerms { name: Text, judges: List<Text>, conflicts: List<Text>, cutoff: time.Seconds }
 
 pub fn Plan.fingerprint(self) -> Text {
-  projects = @projects.map(entry => ProjectTerms {
-    name: entry.name,
-    judges: entry.seats.map(seat => seat.judge),
-    conflicts: entry.conflicts,
-    cutoff: entry.cutoff,
+  projects = @projects.map(project => ProjectTerms {
+    name: project.name,
+    judges: project.seats.map(seat => seat.judge),
+    conflicts: project.conflicts,
+    cutoff: project.cutoff,
   })
 
   judges = @tablets.map(tablet => tablet.judge)

@@ -4,14 +4,15 @@ import json { Json }
 
 pub const scores_needed = 3
 
-pub type Progress = unacknowledged | acknowledged | scored(points: Int)
+// What a judge has sent about a project so far.
+pub type Reply = unacknowledged | acknowledged | scored(points: Int)
 
 // One judge's place on a panel. The judge is overdue after `due`, and `is_handled` says that a
 // reserve has been looked for since then.
 pub data Seat {
   judge: Text,
   due: Duration,
-  progress: Progress = :unacknowledged,
+  reply: Reply = :unacknowledged,
   is_handled: Bool = false,
 }
 
@@ -60,7 +61,7 @@ pub type Project {
   claim every method {
     @seats.size >= old @seats.size and every at, seat in old @seats {
       @seats[at].judge == seat.judge
-        and if seat.progress is :scored(_) { @seats[at].progress == seat.progress }
+        and if seat.reply is :scored(_) { @seats[at].reply == seat.reply }
     }
   }
   claim every method {
@@ -73,7 +74,7 @@ pub type Project {
   // Only extra time moves the cutoff.
   claim every method except [set_extra_time] { @cutoff == old @cutoff }
 
-pub spec fn scores_held(seats: [Seat]) -> Int { seats.count(seat => seat.progress is :scored(_)) }
+pub spec fn scores_held(seats: [Seat]) -> Int { seats.count(seat => seat.reply is :scored(_)) }
 
 pub type PanelError = repeated(judge: Text) | conflicted(judge: Text)
 
@@ -110,7 +111,7 @@ pub fn Project.new(
   Project { name, planned_cutoff: cutoff, cutoff, answer_within, conflicts, seats }
 }
 
-fn Seat.is_scored(self) -> Bool { @progress is :scored(_) }
+fn Seat.is_scored(self) -> Bool { @reply is :scored(_) }
 
 pub spec fn Project.has_judge(self, judge: Str) -> Bool {
   any seat in @seats { seat.judge == judge }
@@ -119,7 +120,7 @@ pub spec fn Project.has_judge(self, judge: Str) -> Bool {
 fn Project.find_seat(self, judge: Str) -> Size? { @seats.find_where(seat => seat.judge == judge) }
 
 pub fn Project.has_score(self, judge: Str) -> Bool {
-  claim result == any seat in @seats { seat.judge == judge and seat.progress is :scored(_) }
+  claim result == any seat in @seats { seat.judge == judge and seat.reply is :scored(_) }
 
   @find_seat(judge) is some(at) and @seats[at].is_scored()
 }
@@ -139,9 +140,9 @@ pub fn Project.needs_sending(self, judge: Str, now: Duration) -> Bool {
   claim result
     == (@status is :open
       and now <= @cutoff
-      and any seat in @seats { seat.judge == judge and seat.progress is :unacknowledged })
+      and any seat in @seats { seat.judge == judge and seat.reply is :unacknowledged })
 
-  @is_accepting(now) and @find_seat(judge) is some(at) and @seats[at].progress is :unacknowledged
+  @is_accepting(now) and @find_seat(judge) is some(at) and @seats[at].reply is :unacknowledged
 }
 
 pub fn Project.acknowledge(edit self, judge: Str) {
@@ -149,17 +150,15 @@ pub fn Project.acknowledge(edit self, judge: Str) {
   claim every time: Duration { @is_due(time) == (old self).is_due(time) }
   claim every at, seat in old @seats {
     @seats[at]
-      == if @status is :open and seat.judge == judge and seat.progress is :unacknowledged {
-        Seat { ..seat, progress: :acknowledged }
+      == if @status is :open and seat.judge == judge and seat.reply is :unacknowledged {
+        Seat { ..seat, reply: :acknowledged }
       } else {
         seat
       }
   }
 
   at = @find_seat(judge) else return
-  if @status is :open and @seats[at].progress is :unacknowledged {
-    @seats[at].progress = :acknowledged
-  }
+  if @status is :open and @seats[at].reply is :unacknowledged { @seats[at].reply = :acknowledged }
 }
 
 pub fn Project.record_score(edit self, judge: Str, points: Int, now: Duration) -> Verdict {
@@ -167,29 +166,28 @@ pub fn Project.record_score(edit self, judge: Str, points: Int, now: Duration) -
   claim (result is :recorded)
     == old (@status is :open
       and now <= @cutoff
-      and any seat in @seats { seat.judge == judge and seat.progress is not :scored(_) })
+      and any seat in @seats { seat.judge == judge and seat.reply is not :scored(_) })
   claim if result is not :recorded { self == old self }
 
   // A judge whose score is held is told so, even after the end, since a receipt may have been lost.
   claim (result is :already_scored)
-    == any seat in old @seats { seat.judge == judge and seat.progress is :scored(_) }
+    == any seat in old @seats { seat.judge == judge and seat.reply is :scored(_) }
   claim (result is :too_late)
     == old ((@status is not :open or now > @cutoff)
-      and any seat in @seats { seat.judge == judge and seat.progress is not :scored(_) })
+      and any seat in @seats { seat.judge == judge and seat.reply is not :scored(_) })
   claim (result is :not_assigned) == every seat in old @seats { seat.judge != judge }
 
   // It goes to that judge's seat, and no other seat changes.
   claim @seats.size == old @seats.size
   claim if result is :recorded {
     every at, seat in old @seats {
-      @seats[at]
-        == if seat.judge == judge { Seat { ..seat, progress: :scored(points) } } else { seat }
+      @seats[at] == if seat.judge == judge { Seat { ..seat, reply: :scored(points) } } else { seat }
     }
   }
 
   // The project closes early only when none of its first three judges is outstanding.
   claim if result is :recorded {
-    @status == if every at in 0..3 { @seats[at].progress is :scored(_) } { :closed } else { :open }
+    @status == if every at in 0..3 { @seats[at].reply is :scored(_) } { :closed } else { :open }
   }
 
   // A score makes nothing due any sooner.
@@ -201,7 +199,7 @@ pub fn Project.record_score(edit self, judge: Str, points: Int, now: Duration) -
   if @seats[at].is_scored() { return :already_scored }
   if not @is_accepting(now) { return :too_late }
 
-  @seats[at].progress = :scored(points)
+  @seats[at].reply = :scored(points)
   if @is_decided() { @status = :closed }
   :recorded
 }
@@ -242,7 +240,7 @@ pub spec fn handled_judges(project: Project) -> Int { project.seats.count(seat =
 pub fn Project.hand_over(edit self, reserves: Reserves, now: Duration) -> Handover? {
   claim (result is not none)
     == old (@status is :open and now < @cutoff and scores_held(@seats) < 3 and any seat in @seats {
-      now > seat.due and seat.progress is not :scored(_) and not seat.is_handled
+      now > seat.due and seat.reply is not :scored(_) and not seat.is_handled
     })
 
   claim if result is none { self == old self }
@@ -257,7 +255,7 @@ pub fn Project.hand_over(edit self, reserves: Reserves, now: Duration) -> Handov
     every at, seat in old @seats {
       if seat.judge == handover.overdue {
         now > seat.due
-          and seat.progress is not :scored(_)
+          and seat.reply is not :scored(_)
           and not seat.is_handled
           and @seats[at] == Seat { ..seat, is_handled: true }
       } else {
@@ -341,7 +339,7 @@ pub spec fn Project.is_due(self, now: Duration) -> Bool {
   @status is :open
     and (now > @cutoff
       or (scores_held(@seats) < 3 and any seat in @seats {
-        now > seat.due and seat.progress is not :scored(_) and not seat.is_handled
+        now > seat.due and seat.reply is not :scored(_) and not seat.is_handled
       }))
 }
 
@@ -353,7 +351,7 @@ pub fn Project.next_deadline(self) -> Duration? {
   // Sleeping until then misses neither the cutoff nor a judge who needs a reserve.
   claim if result is some(soonest) {
     soonest <= @cutoff and every seat in @seats {
-      if scores_held(@seats) < 3 and seat.progress is not :scored(_) and not seat.is_handled {
+      if scores_held(@seats) < 3 and seat.reply is not :scored(_) and not seat.is_handled {
         soonest <= seat.due
       }
     }
@@ -377,7 +375,7 @@ spec fn are_ranked_scores(scores: [Score], seats: [Seat]) -> Bool {
   (every score in scores {
     1 <= score.rank <= seats.size
       and seats[score.rank - 1].judge == score.judge
-      and seats[score.rank - 1].progress == :scored(score.points)
+      and seats[score.rank - 1].reply == :scored(score.points)
   })
     and every later in 0..scores.size {
       every earlier in 0..later { scores[earlier].rank < scores[later].rank }
@@ -387,7 +385,7 @@ spec fn are_ranked_scores(scores: [Score], seats: [Seat]) -> Bool {
 // Says that no judge up to this rank has a score that's left out.
 spec fn has_all_up_to(rank: Int, scores: [Score], seats: [Seat]) -> Bool {
   every at, seat in seats {
-    if at < rank and seat.progress is :scored(_) {
+    if at < rank and seat.reply is :scored(_) {
       any score in scores { score.rank == at + 1 }
     }
   }
@@ -415,7 +413,7 @@ pub fn Project.report(self) -> Report {
     invariant every score in scores { score.rank <= at }
     invariant are_ranked_scores(scores, @seats) and has_all_up_to(at, scores, @seats)
 
-    if seat.progress is :scored(points) {
+    if seat.reply is :scored(points) {
       scores.push(Score { rank: at + 1, judge: seat.judge, points })
     }
   }

@@ -91,11 +91,11 @@ fn start_or_carry_on(path: Path, round_plan: Plan, extra_time: Duration?) -> Run
   // The run has no less extra time than was ever saved, and no more than was saved or is given.
   claim if succeeds {
     any journal.read returned found {
-      found.is_within(result.round.extra_time)
+      found.has_no_more_extra_time_than(result.round.extra_time)
         and if extra_time is some(total) {
           result.round.extra_time == total
         } else {
-          found.allows(result.round.extra_time)
+          found.accounts_for_extra_time(result.round.extra_time)
         }
     }
   }
@@ -178,7 +178,8 @@ fn read_contents(file: io.File) -> List<u8> {
 fn replay(found: Journal, round_plan: Plan) -> Round {
   claim if succeeds and found.start is some(start) { Plan.fingerprint returned start.fingerprint }
   claim if succeeds {
-    found.is_within(result.extra_time) and found.allows(result.extra_time)
+    found.has_no_more_extra_time_than(result.extra_time)
+      and found.accounts_for_extra_time(result.extra_time)
   }
 
   if found.start is some(start) and start.fingerprint != round_plan.fingerprint() {

@@ -22,7 +22,7 @@ pub type Round {
   reports: Deque<Report> = Deque(),
   taken_reports: ProofOnly<List<Report>> = proof_only([]),
 }
-  claim every name, entry in @projects { entry.name == name }
+  claim every name, project in @projects { project.name == name }
 
   // No project or reserve joins or leaves the round.
   claim every method {
@@ -33,32 +33,32 @@ pub type Round {
   }
 
   // Every open project has just the round's extra time, and nothing but `extend` changes that.
-  claim every _, entry in @projects {
-    if entry.status is :open { entry.cutoff == entry.planned_cutoff + @extra_time }
+  claim every _, project in @projects {
+    if project.status is :open { project.cutoff == project.planned_cutoff + @extra_time }
   }
   claim every method except [extend] { @extra_time == old @extra_time }
 
   // No project's time in the round file is ever changed.
   claim every method {
-    every name, entry in old @projects {
-      @projects.get(name)?.planned_cutoff == entry.planned_cutoff
+    every name, project in old @projects {
+      @projects.get(name)?.planned_cutoff == project.planned_cutoff
     }
   }
 
   // A finished project has exactly one report, whether it's waiting or taken. An open one has none.
-  claim every name, entry in @projects {
+  claim every name, project in @projects {
     @taken_reports.count(report => report.project == name)
         + @reports.count(report => report.project == name)
-      == if entry.status is :open { 0 } else { 1 }
+      == if project.status is :open { 0 } else { 1 }
   }
 
   claim every report in @reports {
-    @projects.get(report.project) is some(entry) and report.is_right_for(entry)
+    @projects.get(report.project) is some(project) and report.is_right_for(project)
   }
 
   // Every judge on a panel is queued to be told of it, unless their tablet's task has that already.
-  claim every name, entry in @projects {
-    every seat in entry.seats {
+  claim every name, project in @projects {
+    every seat in project.seats {
       is_queued(@new_assignments, seat.judge, name)
         or @taken_assignments.has(Assignment { project: name, judge: seat.judge })
     }
@@ -71,10 +71,10 @@ spec fn is_queued(queues: Map<Text, Deque<Text>>, judge: Str, name: Str) -> Bool
 // The worker waits for a report on each project. It would wait forever for one that shared
 // another's name, or that had finished before the round began. Extra time comes later.
 pub spec fn can_start(projects: [Project]) -> Bool {
-  every at, entry in projects {
-    entry.status is :open
-      and entry.cutoff == entry.planned_cutoff
-      and every earlier in 0..at { projects[earlier].name != entry.name }
+  every at, project in projects {
+    project.status is :open
+      and project.cutoff == project.planned_cutoff
+      and every earlier in 0..at { projects[earlier].name != project.name }
   }
 }
 
@@ -82,23 +82,23 @@ pub fn Round.new(projects: [Project], reserves: [Text]) -> Round {
   proved require can_start(projects)
 
   claim result.projects.size == projects.size and result.extra_time == 0s
-  claim every entry in projects { result.projects.get(entry.name) == entry }
+  claim every project in projects { result.projects.get(project.name) == project }
   claim every judge: Text { result.reserves.has(judge) == reserves.has(judge) }
   claim result.taken_reports == [] and result.taken_assignments == []
 
   var round = Round { projects: Map(), reserves: Map.of(reserves, judge => (judge, 0)) }
-  for added, entry in projects {
+  for added, project in projects {
     invariant every later in added..projects.size { not round.projects.has(projects[later].name) }
 
-    for at, seat in entry.seats {
-      invariant every earlier in entry.seats[..at] {
-        is_queued(round.new_assignments, earlier.judge, entry.name)
+    for at, seat in project.seats {
+      invariant every earlier in project.seats[..at] {
+        is_queued(round.new_assignments, earlier.judge, project.name)
       }
 
-      assign(edit round.new_assignments, edit round.reserves, seat.judge, entry.name)
+      assign(edit round.new_assignments, edit round.reserves, seat.judge, project.name)
     }
 
-    round.projects[entry.name] = entry
+    round.projects[project.name] = project
   }
 
   round
@@ -120,8 +120,8 @@ pub fn Round.take_assignment(edit self, judge: Str) -> Text? {
 
   // It returns none only once it has returned every project of this judge's.
   claim if result is none {
-    every name, entry in @projects {
-      if entry.has_judge(judge) { @taken_assignments.has(Assignment { project: name, judge }) }
+    every name, project in @projects {
+      if project.has_judge(judge) { @taken_assignments.has(Assignment { project: name, judge }) }
     }
   }
 
@@ -132,16 +132,17 @@ pub fn Round.take_assignment(edit self, judge: Str) -> Text? {
 }
 
 pub fn Round.needs_sending(self, name: Str, judge: Str, now: Duration) -> Bool {
-  claim result == any key, entry in @projects { key == name and entry.needs_sending(judge, now) }
+  claim result
+    == any key, project in @projects { key == name and project.needs_sending(judge, now) }
 
   // Nobody is asked to judge a project that they have a conflict with.
   claim if result { not @projects[name].conflicts.has(judge) }
 
-  @projects.get(name) is some(entry) and entry.needs_sending(judge, now)
+  @projects.get(name) is some(project) and project.needs_sending(judge, now)
 }
 
 pub fn Round.has_score(self, name: Str, judge: Str) -> Bool {
-  @projects.get(name) is some(entry) and entry.has_score(judge)
+  @projects.get(name) is some(project) and project.has_score(judge)
 }
 
 pub fn Round.is_open(self, name: Str) -> Bool { @projects.get(name)?.status == :open }
@@ -165,33 +166,38 @@ spec fn are_same_except(
   every other: Text { other == name or projects.get(other) == previous.get(other) }
 }
 
-spec fn after_acknowledgment(entry: Project, judge: Str) -> Project {
-  var changed = entry
+spec fn after_acknowledgment(project: Project, judge: Str) -> Project {
+  var changed = project
   changed.acknowledge(judge)
   changed
 }
 
-spec fn after_score(entry: Project, judge: Str, points: Int, now: Duration) -> (Project, Verdict) {
-  var changed = entry
+spec fn after_score(
+  project: Project,
+  judge: Str,
+  points: Int,
+  now: Duration,
+) -> (Project, Verdict) {
+  var changed = project
   verdict = changed.record_score(judge, points, now)
   (changed, verdict)
 }
 
 pub fn Round.acknowledge(edit self, name: Str, judge: Str) {
   claim are_same_except(name, @projects, old @projects)
-  claim if (old @projects).get(name) is some(entry) {
-    @projects.get(name) == after_acknowledgment(entry, judge)
+  claim if (old @projects).get(name) is some(project) {
+    @projects.get(name) == after_acknowledgment(project, judge)
   }
 
   claim is_no_sooner(@next_deadline(), old @next_deadline())
 
-  if edit @projects.get(name) is some(entry) { entry.acknowledge(judge) }
+  if edit @projects.get(name) is some(project) { project.acknowledge(judge) }
 }
 
 pub fn Round.record_score(edit self, name: Str, judge: Str, points: Int, now: Duration) -> Verdict {
   claim are_same_except(name, @projects, old @projects)
-  claim if (old @projects).get(name) is some(entry) {
-    (@projects[name], result) == after_score(entry, judge, points, now)
+  claim if (old @projects).get(name) is some(project) {
+    (@projects[name], result) == after_score(project, judge, points, now)
   } else {
     result is :not_assigned
   }
@@ -201,10 +207,10 @@ pub fn Round.record_score(edit self, name: Str, judge: Str, points: Int, now: Du
 
   claim is_no_sooner(@next_deadline(), old @next_deadline())
 
-  edit entry = @projects.get(name) else return :not_assigned
-  verdict = entry.record_score(judge, points, now)
+  edit project = @projects.get(name) else return :not_assigned
+  verdict = project.record_score(judge, points, now)
   if verdict is :recorded {
-    if entry.status is not :open { @reports.push_back(entry.report()) }
+    if project.status is not :open { @reports.push_back(project.report()) }
     if edit @reserves.get(judge) is some(unscored) { unscored -= 1 }
   }
 
@@ -212,55 +218,56 @@ pub fn Round.record_score(edit self, name: Str, judge: Str, points: Int, now: Du
 }
 
 // Says that every judge has kept their rank and their reply, and that any new one has yet to reply.
-spec fn keeps_replies(entry: Project, previous: Project) -> Bool {
-  entry.cutoff == previous.cutoff
-    and entry.conflicts == previous.conflicts
-    and entry.seats.size >= previous.seats.size
-    and every at, seat in entry.seats {
+spec fn keeps_replies(project: Project, previous: Project) -> Bool {
+  project.cutoff == previous.cutoff
+    and project.conflicts == previous.conflicts
+    and project.seats.size >= previous.seats.size
+    and every at, seat in project.seats {
       if at < previous.seats.size {
-        seat.judge == previous.seats[at].judge and seat.progress == previous.seats[at].progress
+        seat.judge == previous.seats[at].judge and seat.reply == previous.seats[at].reply
       } else {
-        seat.progress is :unacknowledged
+        seat.reply is :unacknowledged
       }
     }
 }
 
 // Says that the project has kept its replies, and has been finished just if its cutoff has passed.
-spec fn is_advanced(entry: Project, previous: Project, now: Duration) -> Bool {
-  keeps_replies(entry, previous)
+spec fn is_advanced(project: Project, previous: Project, now: Duration) -> Bool {
+  keeps_replies(project, previous)
     and if previous.status is :open and now > previous.cutoff {
-      entry.seats == previous.seats
-        and entry.status == if scores_held(previous.seats) >= 3 { :closed } else { :incomplete }
+      project.seats == previous.seats
+        and project.status == if scores_held(previous.seats) >= 3 { :closed } else { :incomplete }
     } else {
-      entry.status == previous.status
+      project.status == previous.status
     }
 }
 
 // Says that a reserve was added for each judge who was dealt with, or that none is eligible any
 // more.
-spec fn has_its_reserves(entry: Project, previous: Project, reserves: Reserves) -> Bool {
-  entry.seats.size - previous.seats.size == handled_judges(entry) - handled_judges(previous)
-    or every judge, _ in reserves { not is_eligible(judge, entry.conflicts, entry.seats) }
+spec fn has_its_reserves(project: Project, previous: Project, reserves: Reserves) -> Bool {
+  project.seats.size - previous.seats.size == handled_judges(project) - handled_judges(previous)
+    or every judge, _ in reserves { not is_eligible(judge, project.conflicts, project.seats) }
 }
 
 // Says that only overdue judges were dealt with, that nobody's time was changed, and that whoever
 // was added is a reserve with the full time to answer.
 spec fn is_only_for_overdue(
-  entry: Project,
+  project: Project,
   previous: Project,
   reserves: Reserves,
   now: Duration,
 ) -> Bool {
-  entry.answer_within == previous.answer_within
-    and entry.seats.size - previous.seats.size <= handled_judges(entry) - handled_judges(previous)
-    and every at, seat in entry.seats {
+  project.answer_within == previous.answer_within
+    and project.seats.size - previous.seats.size
+      <= handled_judges(project) - handled_judges(previous)
+    and every at, seat in project.seats {
       if at < previous.seats.size {
         seat.due == previous.seats[at].due
           and (seat.is_handled == previous.seats[at].is_handled
-            or (seat.is_handled and now > seat.due and seat.progress is not :scored(_)))
+            or (seat.is_handled and now > seat.due and seat.reply is not :scored(_)))
       } else {
         reserves.has(seat.judge)
-          and seat.due == now + entry.answer_within
+          and seat.due == now + project.answer_within
           and (not seat.is_handled or now > seat.due)
       }
     }
@@ -270,30 +277,30 @@ spec fn is_only_for_overdue(
 pub fn Round.advance(edit self, now: Duration) -> List<Handover> {
   // No passed cutoff or overdue judge is left. At the very moment of a cutoff, though, it's too
   // late for a reserve.
-  claim every _, entry in @projects { not entry.is_due(now) or now == entry.cutoff }
+  claim every _, project in @projects { not project.is_due(now) or now == project.cutoff }
 
-  claim every name, entry in old @projects {
-    if entry.is_due(now) {
-      is_advanced(@projects[name], entry, now)
-        and has_its_reserves(@projects[name], entry, old @reserves)
-        and is_only_for_overdue(@projects[name], entry, old @reserves, now)
+  claim every name, project in old @projects {
+    if project.is_due(now) {
+      is_advanced(@projects[name], project, now)
+        and has_its_reserves(@projects[name], project, old @reserves)
+        and is_only_for_overdue(@projects[name], project, old @reserves, now)
     } else {
-      @projects[name] == entry
+      @projects[name] == project
     }
   }
 
   due = @due_projects(now)
   var handovers = List<Handover>()
   for at, name in due {
-    invariant every key, entry in old @projects {
+    invariant every key, project in old @projects {
       @projects.get(key) is some(current)
         and if due[..at].has(key) {
           (not current.is_due(now) or now == current.cutoff)
-            and is_advanced(current, entry, now)
-            and has_its_reserves(current, entry, old @reserves)
-            and is_only_for_overdue(current, entry, old @reserves, now)
+            and is_advanced(current, project, now)
+            and has_its_reserves(current, project, old @reserves)
+            and is_only_for_overdue(current, project, old @reserves, now)
         } else {
-          current == entry
+          current == project
         }
     }
 
@@ -305,13 +312,13 @@ pub fn Round.advance(edit self, now: Duration) -> List<Handover> {
 
 fn Round.due_projects(self, now: Duration) -> List<Text> {
   claim every name: Text {
-    result.has(name) == (@projects.get(name) is some(entry) and entry.is_due(now))
+    result.has(name) == (@projects.get(name) is some(project) and project.is_due(now))
   }
 
   claim every at, name in result { not result[..at].has(name) }
 
-  @projects.filter_map((name, entry) => {
-    if entry.next_deadline() is some(deadline) and now > deadline { copy name } else { none }
+  @projects.filter_map((name, project) => {
+    if project.next_deadline() is some(deadline) and now > deadline { copy name } else { none }
   })
 }
 
@@ -325,19 +332,19 @@ fn Round.advance_project(edit self, name: Str, now: Duration) -> List<Handover> 
   var handovers = List<Handover>()
   while @hand_over(name, now) is some(handover) {
     invariant if (old @projects).get(name) is some(previous) {
-      @projects.get(name) is some(entry)
-        and entry.status == previous.status
-        and keeps_replies(entry, previous)
-        and (now <= entry.cutoff or entry == previous)
+      @projects.get(name) is some(project)
+        and project.status == previous.status
+        and keeps_replies(project, previous)
+        and (now <= project.cutoff or project == previous)
     }
 
     invariant if (old @projects).get(name) is some(previous) {
-      @projects.get(name) is some(entry) and has_its_reserves(entry, previous, old @reserves)
+      @projects.get(name) is some(project) and has_its_reserves(project, previous, old @reserves)
     }
 
     invariant if (old @projects).get(name) is some(previous) {
-      @projects.get(name) is some(entry)
-        and is_only_for_overdue(entry, previous, old @reserves, now)
+      @projects.get(name) is some(project)
+        and is_only_for_overdue(project, previous, old @reserves, now)
     }
 
     handovers.push(handover)
@@ -357,10 +364,10 @@ fn Round.apply_cutoff(edit self, name: Str, now: Duration) {
   claim is_advanced(@projects[name], old @projects[name], now)
   claim @projects[name].seats == old @projects[name].seats
 
-  edit entry = @projects[name]
-  if entry.status is not :open { return }
-  entry.apply_cutoff(now)
-  if entry.status is not :open { @reports.push_back(entry.report()) }
+  edit project = @projects[name]
+  if project.status is not :open { return }
+  project.apply_cutoff(now)
+  if project.status is not :open { @reports.push_back(project.report()) }
 }
 
 // Returns a change for each project that `advance` or `shut_down` would now finish at its cutoff.
@@ -369,13 +376,13 @@ pub fn Round.passed_cutoffs(self, now: Duration) -> List<Change> {
     result.has(change)
       == (change.at == now
         and change.event is :cut_off
-        and @projects.get(change.project) is some(entry)
-        and entry.status is :open
-        and now > entry.cutoff)
+        and @projects.get(change.project) is some(project)
+        and project.status is :open
+        and now > project.cutoff)
   }
 
-  @projects.filter_map((name, entry) => {
-    if entry.status is :open and now > entry.cutoff {
+  @projects.filter_map((name, project) => {
+    if project.status is :open and now > project.cutoff {
       Change { at: now, project: name, event: :cut_off }
     } else {
       none
@@ -385,33 +392,33 @@ pub fn Round.passed_cutoffs(self, now: Duration) -> List<Change> {
 
 // Says that no judge has lost their rank or their score, that the cutoff hasn't moved, and that a
 // finished project hasn't changed at all.
-pub spec fn loses_nothing(entry: Project, previous: Project) -> Bool {
-  entry.cutoff == previous.cutoff
-    and (previous.status is :open or entry == previous)
-    and entry.seats.size >= previous.seats.size
+pub spec fn loses_nothing(project: Project, previous: Project) -> Bool {
+  project.cutoff == previous.cutoff
+    and (previous.status is :open or project == previous)
+    and project.seats.size >= previous.seats.size
     and every at, seat in previous.seats {
-      entry.seats[at].judge == seat.judge
-        and if seat.progress is :scored(_) { entry.seats[at].progress == seat.progress }
+      project.seats[at].judge == seat.judge
+        and if seat.reply is :scored(_) { project.seats[at].reply == seat.reply }
     }
 }
 
 // Makes a change again, by the rules that first made it. Returns false if they don't lead to it.
 pub fn Round.replay(edit self, change: Change) -> Bool {
   claim are_same_except(change.project, @projects, old @projects)
-  claim every name, entry in old @projects { loses_nothing(@projects[name], entry) }
+  claim every name, project in old @projects { loses_nothing(@projects[name], project) }
 
   // If it's accepted, the round has just that score, that reserve at the next rank, or that finish.
   claim if result {
     (old @projects).get(change.project) is some(previous)
-      and @projects.get(change.project) is some(entry)
+      and @projects.get(change.project) is some(project)
       and match change.event {
-        :scored(judge, points) => any seat in entry.seats {
-          seat.judge == judge and seat.progress == :scored(points)
+        :scored(judge, points) => any seat in project.seats {
+          seat.judge == judge and seat.reply == :scored(points)
         }
-        :overdue(overdue, reserve) => (any seat in entry.seats {
+        :overdue(overdue, reserve) => (any seat in project.seats {
           seat.judge == overdue and seat.is_handled
-        }) and entry.seats.get(previous.seats.size)?.judge == reserve
-        :cut_off => entry.status is not :open and entry.seats == previous.seats
+        }) and project.seats.get(previous.seats.size)?.judge == reserve
+        :cut_off => project.status is not :open and project.seats == previous.seats
       }
   }
 
@@ -430,13 +437,13 @@ pub fn Round.replay(edit self, change: Change) -> Bool {
 }
 
 // Says that all that has changed is that an open project's judges have at least until `heard_by`.
-spec fn is_resumed(entry: Project, previous: Project, heard_by: Duration) -> Bool {
-  loses_nothing(entry, previous)
-    and entry.status == previous.status
-    and entry.seats.size == previous.seats.size
+spec fn is_resumed(project: Project, previous: Project, heard_by: Duration) -> Bool {
+  loses_nothing(project, previous)
+    and project.status == previous.status
+    and project.seats.size == previous.seats.size
     and if previous.status is :open {
       every at, seat in previous.seats {
-        entry.seats[at] == Seat { ..seat, due: max(seat.due, heard_by) }
+        project.seats[at] == Seat { ..seat, due: max(seat.due, heard_by) }
       }
     }
 }
@@ -444,7 +451,7 @@ spec fn is_resumed(entry: Project, previous: Project, heard_by: Duration) -> Boo
 // Readies a replayed round for a new run. The reports so far go in the order of the projects, and
 // nobody is overdue before `heard_by` has passed.
 pub fn Round.resume(edit self, heard_by: Duration) {
-  claim every name, entry in old @projects { is_resumed(@projects[name], entry, heard_by) }
+  claim every name, project in old @projects { is_resumed(@projects[name], project, heard_by) }
   claim identical(@reserves, old @reserves)
 
   var positions = Map<Text, Size>()
@@ -453,12 +460,12 @@ pub fn Round.resume(edit self, heard_by: Duration) {
 
   names = @projects.keys()
   for at, name in names {
-    invariant every key, entry in old @projects {
+    invariant every key, project in old @projects {
       @projects.get(key) is some(current)
         and if names[..at].has(key) {
-          is_resumed(current, entry, heard_by)
+          is_resumed(current, project, heard_by)
         } else {
-          current == entry
+          current == project
         }
     }
 
@@ -467,43 +474,44 @@ pub fn Round.resume(edit self, heard_by: Duration) {
 }
 
 // Says that all that has changed is an open project's cutoff, and that it's no earlier.
-spec fn is_extended(entry: Project, previous: Project) -> Bool {
-  entry.cutoff >= previous.cutoff
-    and (previous.status is :open or entry == previous)
-    and entry.status == previous.status
-    and entry.seats == previous.seats
-    and entry.conflicts == previous.conflicts
-    and entry.answer_within == previous.answer_within
+spec fn is_extended(project: Project, previous: Project) -> Bool {
+  project.cutoff >= previous.cutoff
+    and (previous.status is :open or project == previous)
+    and project.status == previous.status
+    and project.seats == previous.seats
+    and project.conflicts == previous.conflicts
+    and project.answer_within == previous.answer_within
 }
 
 // Makes `total` the extra time, or returns false if the round already has more.
 pub fn Round.extend(edit self, total: Duration) -> Bool {
   claim result == (total >= old @extra_time)
   claim if result { @extra_time == total } else { identical(self, old self) }
-  claim every name, entry in old @projects { is_extended(@projects[name], entry) }
+  claim every name, project in old @projects { is_extended(@projects[name], project) }
   claim identical(@reserves, old @reserves)
 
   if total < @extra_time { return false }
   @extra_time = total
-  for _, edit entry in @projects { entry.set_extra_time(total) }
+  for _, edit project in @projects { project.set_extra_time(total) }
   true
 }
 
 // Returns the time after which `advance` has work to do, or none if every project is finished.
 pub fn Round.next_deadline(self) -> Duration? {
-  claim (result is none) == every _, entry in @projects { entry.status is not :open }
+  claim (result is none) == every _, project in @projects { project.status is not :open }
   claim every now: Duration {
-    (any _, entry in @projects { entry.is_due(now) }) == (result is some(soonest) and now > soonest)
+    (any _, project in @projects { project.is_due(now) })
+      == (result is some(soonest) and now > soonest)
   }
 
-  @projects.filter_map((_, entry) => entry.next_deadline()).min()
+  @projects.filter_map((_, project) => project.next_deadline()).min()
 }
 
 // Says that the project is finished with its scores kept, and that only its cutoff can have closed
 // it.
-spec fn is_shut_down(entry: Project, previous: Project, now: Duration) -> Bool {
-  entry.seats == previous.seats
-    and entry.status
+spec fn is_shut_down(project: Project, previous: Project, now: Duration) -> Bool {
+  project.seats == previous.seats
+    and project.status
       == if previous.status is not :open {
         previous.status
       } else if now > previous.cutoff and scores_held(previous.seats) >= 3 {
@@ -514,19 +522,23 @@ spec fn is_shut_down(entry: Project, previous: Project, now: Duration) -> Bool {
 }
 
 pub fn Round.shut_down(edit self, now: Duration) {
-  claim every name, entry in old @projects { is_shut_down(@projects[name], entry, now) }
+  claim every name, project in old @projects { is_shut_down(@projects[name], project, now) }
 
   names = @projects.keys()
   for at, name in names {
-    invariant every key, entry in old @projects {
+    invariant every key, project in old @projects {
       @projects.get(key) is some(current)
-        and if names[..at].has(key) { is_shut_down(current, entry, now) } else { current == entry }
+        and if names[..at].has(key) {
+          is_shut_down(current, project, now)
+        } else {
+          current == project
+        }
     }
 
-    edit entry = @projects[name]
-    if entry.status is not :open { continue }
-    entry.shut_down(now)
-    @reports.push_back(entry.report())
+    edit project = @projects[name]
+    if project.status is not :open { continue }
+    project.shut_down(now)
+    @reports.push_back(project.report())
   }
 }
 
@@ -534,9 +546,9 @@ pub fn Round.take_report(edit self) -> Report? {
   claim identical(@projects, old @projects)
   claim if result is some(report) {
     @taken_reports == old @taken_reports + [report]
-      and @projects.get(report.project) is some(entry)
-      and entry.status is not :open
-      and report.is_right_for(entry)
+      and @projects.get(report.project) is some(project)
+      and project.status is not :open
+      and report.is_right_for(project)
   } else {
     @taken_reports == old @taken_reports
   }
@@ -545,8 +557,8 @@ pub fn Round.take_report(edit self) -> Report? {
   claim if result is some(report) {
     every earlier in old @taken_reports { earlier.project != report.project }
   } else {
-    every name, entry in @projects {
-      entry.status is :open or any earlier in @taken_reports { earlier.project == name }
+    every name, project in @projects {
+      project.status is :open or any earlier in @taken_reports { earlier.project == name }
     }
   }
 

@@ -1,7 +1,7 @@
 import ./ledger { Ledger }
 import ./project { Score }
 
-fn fair(name: Str, judges: [Text; 3], cutoff: Duration = 30m) -> Project {
+fn new_project(name: Str, judges: [Text; 3], cutoff: Duration = 30m) -> Project {
   Project.new(name, judges, [], cutoff, 10m)
 }
 
@@ -12,7 +12,7 @@ fn Round.take_all_assignments(edit self, judge: Str) -> List<Text> {
 }
 
 test "an assignment needs sending until it's acknowledged, scored or cut off" {
-  var round = Round.new([fair("a", ["ann", "bo", "cy"])], [])
+  var round = Round.new([new_project("a", ["ann", "bo", "cy"])], [])
   expect round.take_all_assignments("ann") == ["a"]
   expect round.needs_sending("a", "ann", 1m)
   round.acknowledge("a", "ann")
@@ -22,7 +22,10 @@ test "an assignment needs sending until it's acknowledged, scored or cut off" {
 }
 
 test "an acknowledgment stops only its own assignment" {
-  var round = Round.new([fair("a", ["ann", "bo", "cy"]), fair("b", ["ann", "bo", "cy"])], ["ray"])
+  var round = Round.new(
+    [new_project("a", ["ann", "bo", "cy"]), new_project("b", ["ann", "bo", "cy"])],
+    ["ray"],
+  )
   round.acknowledge("a", "ann")
   round.acknowledge("a", "ray")  // Ray hasn't been assigned yet.
   round.acknowledge("nothing", "bo")
@@ -34,9 +37,9 @@ test "an acknowledgment stops only its own assignment" {
 test "work is spread among reserves by what they have yet to score" {
   var round = Round.new(
     [
-      fair("a", ["ann", "bo", "ray"]),
-      fair("b", ["ann", "bo", "sue"]),
-      fair("c", ["ann", "bo", "cy"]),
+      new_project("a", ["ann", "bo", "ray"]),
+      new_project("b", ["ann", "bo", "sue"]),
+      new_project("c", ["ann", "bo", "cy"]),
     ],
     ["ray", "sue", "tom"],
   )
@@ -51,7 +54,10 @@ test "work is spread among reserves by what they have yet to score" {
 }
 
 test "each project has its own cutoff, and is reported once" {
-  var round = Round.new([fair("a", ["ann", "bo", "cy"]), fair("b", ["ann", "bo", "cy"], 5m)], [])
+  var round = Round.new(
+    [new_project("a", ["ann", "bo", "cy"]), new_project("b", ["ann", "bo", "cy"], 5m)],
+    [],
+  )
   expect round.record_score("nothing", "ann", 1, 1m) == :not_assigned
   _ = round.record_score("b", "bo", 7, 1m)
   expect round.next_deadline() == 5m
@@ -68,7 +74,10 @@ test "each project has its own cutoff, and is reported once" {
 }
 
 test "a shutdown reports in the order of the projects, whether or not their cutoffs have passed" {
-  var round = Round.new([fair("a", ["ann", "bo", "cy"]), fair("b", ["ann", "bo", "cy"], 5m)], [])
+  var round = Round.new(
+    [new_project("a", ["ann", "bo", "cy"]), new_project("b", ["ann", "bo", "cy"], 5m)],
+    [],
+  )
   round.shut_down(6m)
   for name in ["a", "b"] { expect round.take_report()?.project == name }
 }
@@ -76,7 +85,7 @@ test "a shutdown reports in the order of the projects, whether or not their cuto
 fn change(at: Duration, name: Str, event: Event) -> Change { Change { at, project: name, event } }
 
 test "replaying a round's changes brings back its scores, ranks and finishes" {
-  var round = Round.new([fair("a", ["ann", "bo", "cy"])], ["ray", "sue"])
+  var round = Round.new([new_project("a", ["ann", "bo", "cy"])], ["ray", "sue"])
   expect round.replay(change(1m, "a", :scored("bo", 80)))
   expect round.replay(change(11m, "a", :overdue("ann", "ray")))
   expect round.replay(change(11m, "a", :overdue("cy", "sue")))
@@ -91,7 +100,7 @@ test "replaying a round's changes brings back its scores, ranks and finishes" {
 }
 
 test "a change that the rules don't lead to isn't replayed" {
-  var round = Round.new([fair("a", ["ann", "bo", "cy"])], ["ray", "sue"])
+  var round = Round.new([new_project("a", ["ann", "bo", "cy"])], ["ray", "sue"])
   expect not round.replay(
     each(
       change(1m, "nothing", :cut_off),
@@ -107,7 +116,7 @@ test "a change that the rules don't lead to isn't replayed" {
 
 test "a resumed round reports in the order of its projects" {
   names: List<Text> = ["z", "open", "a", "m"]
-  var round = Round.new(names.map(name => fair(name, ["ann", "bo", "cy"])), [])
+  var round = Round.new(names.map(name => new_project(name, ["ann", "bo", "cy"])), [])
   for name in ["m", "z", "a"] { expect round.replay(change(31m, name, :cut_off)) }
   round.resume(32m)
   for name in ["z", "a", "m"] { expect round.take_report()?.project == name }
@@ -115,7 +124,7 @@ test "a resumed round reports in the order of its projects" {
 }
 
 test "a resumed round gives judges time to be heard, but keeps later deadlines and the cutoff" {
-  var round = Round.new([fair("a", ["ann", "bo", "cy"])], ["ray"])
+  var round = Round.new([new_project("a", ["ann", "bo", "cy"])], ["ray"])
   (heard_by, deadline) = each((5m, 10m), (15m, 15m), (45m, 30m))
   round.resume(heard_by)
   expect round.next_deadline() == deadline
@@ -123,7 +132,7 @@ test "a resumed round gives judges time to be heard, but keeps later deadlines a
 }
 
 test "extra time moves an open project's cutoff, but no judge's deadline" {
-  var round = Round.new([fair("a", ["ann", "bo", "cy"], 5m)], ["ray"])
+  var round = Round.new([new_project("a", ["ann", "bo", "cy"], 5m)], ["ray"])
   expect round.extend(20m) and round.next_deadline() == 10m
   expect round.advance(11m).size == 3 and round.take_assignment("ray") == "a"
   expect round.needs_sending("a", "ann", 25m) and not round.needs_sending("a", "ann", 25m + 1us)
@@ -132,14 +141,15 @@ test "extra time moves an open project's cutoff, but no judge's deadline" {
 }
 
 test "extra time is a total, which can be raised but not lowered" {
-  var round = Round.new([fair("a", ["ann", "bo", "cy"], 1m)], [])
+  var round = Round.new([new_project("a", ["ann", "bo", "cy"], 1m)], [])
   expect round.extend(2m) and round.extend(2m) and round.next_deadline() == 3m
   expect round.extend(4m) and round.next_deadline() == 5m
   expect not round.extend(4m - 1us) and round.next_deadline() == 5m
 }
 
 test "extra time saves a project whose cutoff has passed, unless it has been finished" {
-  var round = Round.new([fair("a", ["ann", "bo", "cy"]), fair("b", ["ann", "bo", "cy"])], [])
+  var round =
+    Round.new([new_project("a", ["ann", "bo", "cy"]), new_project("b", ["ann", "bo", "cy"])], [])
   expect round.replay(change(31m, "a", :cut_off)) and round.extend(20m)
   expect round.record_score("a", "ann", 5, 40m) == :too_late
   expect round.record_score("b", "ann", 5, 40m) == :recorded
@@ -197,7 +207,7 @@ fn ModelProject.reply(edit self, judge: Str, points: Int) -> Verdict {
 }
 
 fn Model.unscored(self, judge: Str) -> Int {
-  @projects.count(entry => entry.has_judge(judge) and not entry.points.has(judge))
+  @projects.count(project => project.has_judge(judge) and not project.points.has(judge))
 }
 
 // A judge has two minutes, and so is overdue in the third. After a restart, nobody becomes overdue
@@ -226,25 +236,25 @@ fn Model.begin_minute(edit self, minute: Int) {
 type Judge = ann | bo | cy | ray | sue | tom | uma
 type Index = Int where 0 <= it < 3
 type Minutes = Int where 1 <= it <= 12
-data Entry { cutoff: Minutes, conflict: Judge? }
+data Terms { cutoff: Minutes, conflict: Judge? }
 
 // When each judge replies about one project, if they do, in the order of `Judge.all`.
 type Replies = [Minutes?; 7]
 
 // Returns the same round as a model and as projects, and the replies that it will get.
-fn set_up(entries: [(Entry, Replies); 3]) -> (Model, List<Project>, List<(Minutes, Index, Judge)>) {
+fn set_up(terms: [(Terms, Replies); 3]) -> (Model, List<Project>, List<(Minutes, Index, Judge)>) {
   panels: List<[Text; 3]> = [["ann", "bo", "cy"], ["cy", "ray", "ann"], ["sue", "ann", "bo"]]
   var model = Model { projects: [], reserves: ["ray", "sue", "tom", "uma"] }
   var projects = List<Project>(), replies = List<(Minutes, Index, Judge)>()
-  for at, (entry, times) in entries {
+  for at, (drawn, times) in terms {
     var conflicts = List<Text>()
-    if entry.conflict is some(judge) and not panels[at].has(judge.name) {
+    if drawn.conflict is some(judge) and not panels[at].has(judge.name) {
       conflicts.push(judge.name)
     }
 
-    projects.push(Project.new("{at}", panels[at], conflicts, 1m * entry.cutoff, 2m))
+    projects.push(Project.new("{at}", panels[at], conflicts, 1m * drawn.cutoff, 2m))
     judges = panels[at].map(judge => (judge, 0))
-    model.projects.push(ModelProject { name: "{at}", cutoff: entry.cutoff, conflicts, judges })
+    model.projects.push(ModelProject { name: "{at}", cutoff: drawn.cutoff, conflicts, judges })
     for judge in Judge.all {
       if times[Int(judge)] is some(minute) { replies.push((minute, at, judge)) }
     }
@@ -254,12 +264,12 @@ fn set_up(entries: [(Entry, Replies); 3]) -> (Model, List<Project>, List<(Minute
 }
 
 test "a round agrees with a slow model" (
-  entries: [(Entry, Replies); 3],
+  terms: [(Terms, Replies); 3],
   repeats: List<(Minutes, Index, Judge)>,
   shutdown: Minutes?,
   extra: Minutes?,
 ) {
-  (fresh_model, projects, replies) = set_up(entries)
+  (fresh_model, projects, replies) = set_up(terms)
   var model = fresh_model
   var round = Round.new(projects, model.reserves), reports = List<Report>()
   if extra is some(minutes) {
@@ -278,20 +288,22 @@ test "a round agrees with a slow model" (
 
     if shutdown == minute {
       round.shut_down(1m * minute)
-      for edit entry in model.projects {
-        if entry.report is none { entry.finish(can_close: false) }
+      for edit project in model.projects {
+        if project.report is none { project.finish(can_close: false) }
       }
     }
 
     while round.take_report() is some(report) { reports.push(report) }
     expect reports.sorted_by(report => report.project[..])
-      == model.projects.filter_map(entry => entry.report)
+      == model.projects.filter_map(project => project.report)
   }
 
   expect reports.size == 3
   for judge in Judge.all {
     expect round.take_all_assignments(judge.name).sorted()
-      == model.projects.filter(entry => entry.has_judge(judge.name)).map(entry => entry.name)
+      == model.projects
+        .filter(project => project.has_judge(judge.name))
+        .map(project => project.name)
   }
 }
 
@@ -301,12 +313,12 @@ type Fate = runs | saves_later | stays_down | is_killed | is_killed_once_saved |
 type Saved = change(Change) | extra_time(Duration)
 
 test "a round that's stopped and carried on agrees with a slow model" (
-  entries: [(Entry, Replies); 3],
+  terms: [(Terms, Replies); 3],
   repeats: List<(Minutes, Index, Judge)>,
   fates: [Fate?; 12],
   extras: [Minutes?; 12],  // the extra time that's given, if the worker restarts in that minute
 ) {
-  (fresh_model, projects, replies) = set_up(entries)
+  (fresh_model, projects, replies) = set_up(terms)
   fresh = Round.new(projects, fresh_model.reserves)
   var model = fresh_model, saved_model = fresh_model
   var run = Ledger.new(fresh, has_record: true), is_up = true
@@ -343,7 +355,7 @@ test "a round that's stopped and carried on agrees with a slow model" (
       model.begin_minute(minute)
       saved_model = model
       while run.take_report() is some(report) { reports.push(report) }
-      expect reports == model.projects.filter_map(entry => entry.report)
+      expect reports == model.projects.filter_map(project => project.report)
     }
 
     _ = run.advance(1m * minute)
@@ -364,7 +376,7 @@ test "a round that's stopped and carried on agrees with a slow model" (
 
     while run.take_report() is some(report) { reports.push(report) }
     expect reports.sorted_by(report => report.project[..])
-      == saved_model.projects.filter_map(entry => entry.report)
+      == saved_model.projects.filter_map(project => project.report)
     is_up = fate is :runs | :saves_later
   }
 
@@ -372,7 +384,8 @@ test "a round that's stopped and carried on agrees with a slow model" (
   for judge in Judge.all {
     var names = List<Text>()
     while run.take_assignment(judge.name) is some(name) { names.push(name) }
-    expect names.sorted()
-      == model.projects.filter(entry => entry.has_judge(judge.name)).map(entry => entry.name)
+    expect names.sorted() == model.projects
+      .filter(project => project.has_judge(judge.name))
+      .map(project => project.name)
   }
 }

@@ -68,7 +68,7 @@ fn judge_projects(round_plan: Plan, edit this_run: Run) -> Outcome {
 
   clock = this_run.clock
   with Desk = Ledger.new(this_run.round, this_run.record is not none),
-      Inbox = inbox.Progress.new() {
+      Inbox = inbox.ReadMarks.new() {
     (has_saved, outcome) = tasks.all(
       () => {
         edit file = this_run.record else return true
