@@ -2,11 +2,11 @@
 import tasks
 import server/scenarios { run_command, set_disk_fault, start_command, wait, write_file }
 import ./journal { Entry, Start }
+import ./project { Change, Event }
 import ./record_scene {
   add_cut_short_write, expect_refused, expect_unscored, first_version, judges, kill, play, recorded,
   save_two_scores, two_projects, two_reserves, write_lines,
 }
-import ./round { Change }
 import ./scene {
   Setup, accept, assignment, next_message, report, score, start_round, usual_round, with_round,
 }
@@ -32,7 +32,7 @@ fn write_record(extra_time: Duration?, entries: [Entry]) {
   write_file("round.rec", contents)
 }
 
-fn entry_at(time: Duration, extra_time: Duration?, name: Str, event: round.Event) -> Entry {
+fn entry_at(time: Duration, extra_time: Duration?, name: Str, event: Event) -> Entry {
   Entry {
     date: Clock.now(),
     time,

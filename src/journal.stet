@@ -6,7 +6,7 @@
 import crc
 import json { Json }
 import time
-import ./round { Change }
+import ./project { Change }
 
 pub const heading = "collect record 1: "
 

@@ -3,8 +3,8 @@
 // With a record there are two copies of the round. Replies and deadlines take effect in the live
 // one at once, so a slow disk changes no outcome. The saved one replays each change once that's on
 // disk, just as a later run would. Assignments, receipts and reports go by the saved one.
-import ./project { Handover, Report, Verdict }
-import ./round { Change, Round, loses_nothing }
+import ./project { Change, Report, Verdict }
+import ./round { Round, loses_nothing }
 
 pub data Receipt { project: Text, judge: Text, verdict: Verdict }
 
@@ -105,20 +105,14 @@ pub fn Ledger.record_score(
   verdict
 }
 
-pub fn Ledger.advance(edit self, now: Duration) -> List<Handover> {
+pub fn Ledger.advance(edit self, now: Duration) -> List<Change> {
   claim Round.advance(_, now) returned result
   claim identical(@saved, old @saved)
+  claim if @saved is not none { @unsaved == old @unsaved + result }
 
-  if not @has_record() { return @live.advance(now) }
-
-  @unsaved.append(@live.passed_cutoffs(now))
-  handovers = @live.advance(now)
-  for handover in handovers {
-    event: round.Event = :overdue(handover.overdue, handover.reserve)
-    @unsaved.push(Change { at: now, project: handover.project, event })
-  }
-
-  handovers
+  changes = @live.advance(now)
+  if @has_record() { @unsaved.extend(changes) }
+  changes
 }
 
 // With a record, the unfinished projects are reported only after `stop_saving`.
@@ -126,8 +120,8 @@ pub fn Ledger.shut_down(edit self, now: Duration) {
   claim Round.shut_down(_, now) called
   claim identical(@saved, old @saved)
 
-  if @has_record() { @unsaved.append(@live.passed_cutoffs(now)) }
-  @live.shut_down(now)
+  finishes = @live.shut_down(now)
+  if @has_record() { @unsaved.append(finishes) }
   @has_shut_down = true
 }
 
@@ -159,10 +153,10 @@ pub fn Ledger.stop_saving(edit self) {
     }
   }
 
-  @live.shut_down(earliest_time)
+  _ = @live.shut_down(earliest_time)
   edit saved = @saved else return
   @left_open.extend(saved.open_projects())
-  saved.shut_down(earliest_time)
+  _ = saved.shut_down(earliest_time)
 }
 
 // Says whether any later run on the record would bear the receipt out.

@@ -1,6 +1,7 @@
 // One project's panel of judges, and the rules that choose its three scores. It uses no ports. A
 // time here is how long after the start of the round something happens.
 import json { Json }
+import time
 
 pub const scores_needed = 3
 
@@ -19,8 +20,12 @@ pub data Seat {
 // The reserves in the organizer's order, each with how many assignments they have yet to score.
 pub type Reserves = Map<Text, Int>
 
-// A judge who became overdue, and the reserve who was added, unless none was eligible.
-pub data Handover { project: Text, overdue: Text, reserve: Text? }
+// Something that happened to a project, and that a later run has to know. A project that closes
+// early does so by its last score, so that needs no change of its own.
+pub data Change { at: time.Seconds, project: Text, event: Event }
+
+// An overdue judge has no reserve if none was eligible.
+pub type Event = scored(judge: Text, points: Int) | overdue(judge: Text, reserve: Text?) | cut_off
 
 pub type Status = open | closed | incomplete
 
@@ -237,7 +242,7 @@ fn Project.choose_reserve(self, reserves: Reserves) -> Text? {
 pub spec fn handled_judges(project: Project) -> Int { project.seats.count(seat => seat.is_handled) }
 
 // Deals with one overdue judge, or returns none if there are no more.
-pub fn Project.hand_over(edit self, reserves: Reserves, now: Duration) -> Handover? {
+pub fn Project.hand_over(edit self, reserves: Reserves, now: Duration) -> Change? {
   claim (result is not none)
     == old (@status is :open and now < @cutoff and scores_held(@seats) < 3 and any seat in @seats {
       now > seat.due and seat.reply is not :scored(_) and not seat.is_handled
@@ -248,12 +253,15 @@ pub fn Project.hand_over(edit self, reserves: Reserves, now: Duration) -> Handov
 
   // That judge is marked, so that they never get a second reserve. Nothing else about them changes.
   claim if result is some(handover) {
-    handover.project == @name and any seat in old @seats { seat.judge == handover.overdue }
+    handover.at == now
+      and handover.project == @name
+      and handover.event is :overdue(overdue, _)
+      and any seat in old @seats { seat.judge == overdue }
   }
 
-  claim if result is some(handover) {
+  claim if result is some(handover) and handover.event is :overdue(overdue, _) {
     every at, seat in old @seats {
-      if seat.judge == handover.overdue {
+      if seat.judge == overdue {
         now > seat.due
           and seat.reply is not :scored(_)
           and not seat.is_handled
@@ -268,7 +276,7 @@ pub fn Project.hand_over(edit self, reserves: Reserves, now: Duration) -> Handov
 
   // A reserve is added at the next rank, unless nobody is eligible.
   claim if result is some(handover) {
-    if handover.reserve is some(reserve) {
+    if handover.event is :overdue(_, some(reserve)) {
       reserves.has(reserve)
         and @seats.size == old @seats.size + 1
         and @seats[old @seats.size] == Seat { judge: reserve, due: now + @answer_within }
@@ -283,7 +291,7 @@ pub fn Project.hand_over(edit self, reserves: Reserves, now: Duration) -> Handov
   reserve = @choose_reserve(reserves)
   @seats[at].is_handled = true
   if reserve is some(judge) { @seats.push(Seat { judge, due: now + @answer_within }) }
-  Handover { project: @name, overdue: @seats[at].judge, reserve }
+  Change { at: now, project: @name, event: :overdue(@seats[at].judge, reserve) }
 }
 
 // Makes sure that nobody is overdue before `time` has passed.
@@ -305,7 +313,8 @@ pub fn Project.set_extra_time(edit self, total: Duration) {
   if @status is :open { @cutoff = @planned_cutoff + total }
 }
 
-pub fn Project.apply_cutoff(edit self, now: Duration) {
+// Finishes the project if it's open and its cutoff has passed, and otherwise returns none.
+pub fn Project.apply_cutoff(edit self, now: Duration) -> Change? {
   claim @seats == old @seats
   claim @status
     == if old @status is not :open or now <= @cutoff {
@@ -316,21 +325,23 @@ pub fn Project.apply_cutoff(edit self, now: Duration) {
       :incomplete
     }
 
-  if @status is :open and now > @cutoff {
-    @status = if @has_enough_scores() { :closed } else { :incomplete }
-  }
+  if @status is not :open or now <= @cutoff { return none }
+  @status = if @has_enough_scores() { :closed } else { :incomplete }
+  Change { at: now, project: @name, event: :cut_off }
 }
 
 // Even three scores aren't final before the cutoff, since an earlier judge might have replied.
-pub fn Project.shut_down(edit self, now: Duration) {
+// Returns the finish, if it's the cutoff that finished the project.
+pub fn Project.shut_down(edit self, now: Duration) -> Change? {
   claim @seats == old @seats
   claim @status is not :open
   claim if old @status is :open {
     (@status is :closed) == (now > @cutoff and scores_held(@seats) >= 3)
   }
 
-  @apply_cutoff(now)
+  finish = @apply_cutoff(now)
   if @status is :open { @status = :incomplete }
+  finish
 }
 
 // Says that the project is open, and that its cutoff has passed or an overdue judge needs a

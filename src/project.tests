@@ -29,10 +29,10 @@ test "a judge's first score stands, and a stranger's isn't taken" {
 
 test "a score at the cutoff is in time, and one just after it isn't" {
   var project = volcano()
-  project.apply_cutoff(cutoff)
+  expect project.apply_cutoff(cutoff) is none
   expect project.record_score("ann", 90, cutoff) == :recorded
   expect project.record_score("bo", 80, cutoff + 1us) == :too_late
-  project.apply_cutoff(cutoff + 1us)
+  expect project.apply_cutoff(cutoff + 1us)?.event == :cut_off
   expect project.status == :incomplete
   expect project.chosen() == ["1 ann 90"]
 }
@@ -51,7 +51,8 @@ fn idle(names: [Text]) -> Reserves { Map.of(names, name => (name, 0)) }
 fn Project.hand_over_all(edit self, reserves: Reserves, now: Duration) -> List<Text> {
   var lines = List<Text>()
   while @hand_over(reserves, now) is some(handover) {
-    lines.push("{handover.overdue} > {handover.reserve else "nobody"}")
+    :overdue(judge, reserve) = handover.event else panic("a judge was overdue")
+    lines.push("{judge} > {reserve else "nobody"}")
   }
 
   lines
@@ -105,7 +106,7 @@ test "three scores wait for the cutoff while an earlier judge could still reply"
   expect project.status == :open
   _ = project.record_score("bo", 2, 29m)
   expect project.status == :open
-  project.apply_cutoff(31m)
+  _ = project.apply_cutoff(31m)
   expect project.status == :closed
   expect project.chosen() == ["2 bo 2", "3 cy 3", "4 ray 4"]
 }
@@ -127,7 +128,7 @@ test "three scores close a project at shutdown only if its cutoff has passed" {
   _ = project.record_score("ray", 4, 12m)
   _ = project.record_score("sue", 5, 12m)
   now = each(cutoff, cutoff + 1us)
-  project.shut_down(now)
+  expect (project.shut_down(now) is none) == (now == cutoff)
   expect project.status == if now == cutoff { :incomplete } else { :closed }
   expect project.chosen() == ["3 cy 3", "4 ray 4", "5 sue 5"]
 }

@@ -5,7 +5,8 @@ import ./desk { RoundClock }
 import ./journal { Entry, Journal, Start }
 import ./logbook
 import ./plan { Plan }
-import ./round { Change, Round }
+import ./project { Change }
+import ./round { Round }
 
 // A worker that was just killed may take a moment to let go of the lock.
 const lock_wait = 250ms
@@ -125,8 +126,7 @@ fn start_or_carry_on(path: Path, round_plan: Plan, extra_time: Duration?) -> Run
   date = Clock.now()
   time = found.time_at(date)
   clock = RoundClock.new(time)
-  changes = resumed.passed_cutoffs(time)
-  for change in changes { _ = resumed.replay(change) }
+  changes = resumed.apply_cutoffs(time)
 
   // Every run writes, even with nothing to add, which shows that the file can be written.
   var checksum = found.checksum

@@ -1,15 +1,9 @@
 // The whole round: every project, and the work that each judge has been given. It uses no ports.
-import time
 import ./project {
-  Handover, Project, Report, Reserves, Seat, Verdict, handled_judges, is_eligible, scores_held,
+  Change, Project, Report, Reserves, Seat, Verdict, handled_judges, is_eligible, scores_held,
 }
 
 spec data Assignment { project: Text, judge: Text }
-
-// Something that happened to a project, and that a later run has to know. A project that closes
-// early does so by its last score, so that needs no change of its own.
-pub data Change { at: time.Seconds, project: Text, event: Event }
-pub type Event = scored(judge: Text, points: Int) | overdue(judge: Text, reserve: Text?) | cut_off
 
 pub type Round {
   pub readonly projects: Map<Text, Project>,
@@ -273,8 +267,18 @@ spec fn is_only_for_overdue(
     }
 }
 
+// Says that the change finishes a project that's open, and whose cutoff has passed.
+spec fn is_passed_cutoff(change: Change, projects: Map<Text, Project>, now: Duration) -> Bool {
+  change.at == now
+    and change.event is :cut_off
+    and projects.get(change.project) is some(project)
+    and project.status is :open
+    and now > project.cutoff
+}
+
 // Finishes the projects whose cutoff has passed, and adds reserves for judges who are overdue.
-pub fn Round.advance(edit self, now: Duration) -> List<Handover> {
+// Returns what it did, with the finishes first.
+pub fn Round.advance(edit self, now: Duration) -> List<Change> {
   // No passed cutoff or overdue judge is left. At the very moment of a cutoff, though, it's too
   // late for a reserve.
   claim every _, project in @projects { not project.is_due(now) or now == project.cutoff }
@@ -289,8 +293,13 @@ pub fn Round.advance(edit self, now: Duration) -> List<Handover> {
     }
   }
 
+  claim every change: Change {
+    (result.has(change) and change.event is :cut_off)
+      == is_passed_cutoff(change, old @projects, now)
+  }
+
   due = @due_projects(now)
-  var handovers = List<Handover>()
+  var changes = List<Change>()
   for at, name in due {
     invariant every key, project in old @projects {
       @projects.get(key) is some(current)
@@ -304,10 +313,16 @@ pub fn Round.advance(edit self, now: Duration) -> List<Handover> {
         }
     }
 
-    handovers.append(@advance_project(name, now))
+    invariant every change: Change {
+      (changes.has(change) and change.event is :cut_off)
+        == (due[..at].has(change.project) and is_passed_cutoff(change, old @projects, now))
+    }
+
+    changes.append(@advance_project(name, now))
   }
 
-  handovers
+  changes.sort_by(change => change.event is not :cut_off)
+  changes
 }
 
 fn Round.due_projects(self, now: Duration) -> List<Text> {
@@ -322,20 +337,25 @@ fn Round.due_projects(self, now: Duration) -> List<Text> {
   })
 }
 
-fn Round.advance_project(edit self, name: Str, now: Duration) -> List<Handover> {
+fn Round.advance_project(edit self, name: Str, now: Duration) -> List<Change> {
   claim are_same_except(name, @projects, old @projects)
   claim not @projects[name].is_due(now) or now == @projects[name].cutoff
   claim is_advanced(@projects[name], old @projects[name], now)
   claim has_its_reserves(@projects[name], old @projects[name], old @reserves)
   claim is_only_for_overdue(@projects[name], old @projects[name], old @reserves, now)
+  claim every change: Change {
+    (result.has(change) and change.event is :cut_off)
+      == (change.project == name and is_passed_cutoff(change, old @projects, now))
+  }
 
-  var handovers = List<Handover>()
+  if @apply_cutoff(name, now) is some(finish) { return [finish] }
+
+  var handovers = List<Change>()
   while @hand_over(name, now) is some(handover) {
     invariant if (old @projects).get(name) is some(previous) {
       @projects.get(name) is some(project)
         and project.status == previous.status
         and keeps_replies(project, previous)
-        and (now <= project.cutoff or project == previous)
     }
 
     invariant if (old @projects).get(name) is some(previous) {
@@ -347,47 +367,67 @@ fn Round.advance_project(edit self, name: Str, now: Duration) -> List<Handover> 
         and is_only_for_overdue(project, previous, old @reserves, now)
     }
 
+    invariant every change in handovers { change.event is :overdue(_, _) }
+
     handovers.push(handover)
   }
 
-  @apply_cutoff(name, now)
   handovers
 }
 
-fn Round.hand_over(edit self, name: Str, now: Duration) -> Handover? {
+fn Round.hand_over(edit self, name: Str, now: Duration) -> Change? {
   handover = try @projects[name].hand_over(@reserves, now)
-  if handover.reserve is some(judge) { assign(edit @new_assignments, edit @reserves, judge, name) }
+  if handover.event is :overdue(_, some(reserve)) {
+    assign(edit @new_assignments, edit @reserves, reserve, name)
+  }
+
   handover
 }
 
-fn Round.apply_cutoff(edit self, name: Str, now: Duration) {
+fn Round.apply_cutoff(edit self, name: Str, now: Duration) -> Change? {
   claim is_advanced(@projects[name], old @projects[name], now)
   claim @projects[name].seats == old @projects[name].seats
-
-  edit project = @projects[name]
-  if project.status is not :open { return }
-  project.apply_cutoff(now)
-  if project.status is not :open { @reports.push_back(project.report()) }
-}
-
-// Returns a change for each project that `advance` or `shut_down` would now finish at its cutoff.
-pub fn Round.passed_cutoffs(self, now: Duration) -> List<Change> {
   claim every change: Change {
-    result.has(change)
-      == (change.at == now
-        and change.event is :cut_off
-        and @projects.get(change.project) is some(project)
-        and project.status is :open
-        and now > project.cutoff)
+    (result == change) == (change.project == name and is_passed_cutoff(change, old @projects, now))
   }
 
-  @projects.filter_map((name, project) => {
-    if project.status is :open and now > project.cutoff {
-      Change { at: now, project: name, event: :cut_off }
-    } else {
-      none
+  edit project = @projects[name]
+  finish = try project.apply_cutoff(now)
+  @reports.push_back(project.report())
+  finish
+}
+
+// Finishes the projects whose cutoff has passed, and returns those finishes. It adds no reserve.
+pub fn Round.apply_cutoffs(edit self, now: Duration) -> List<Change> {
+  claim every name, project in old @projects {
+    is_advanced(@projects[name], project, now) and @projects[name].seats == project.seats
+  }
+
+  claim every change: Change {
+    result.has(change) == is_passed_cutoff(change, old @projects, now)
+  }
+
+  names = @projects.keys()
+  var finishes = List<Change>()
+  for at, name in names {
+    invariant every key, project in old @projects {
+      @projects.get(key) is some(current)
+        and if names[..at].has(key) {
+          is_advanced(current, project, now) and current.seats == project.seats
+        } else {
+          current == project
+        }
     }
-  })
+
+    invariant every change: Change {
+      finishes.has(change)
+        == (names[..at].has(change.project) and is_passed_cutoff(change, old @projects, now))
+    }
+
+    if @apply_cutoff(name, now) is some(finish) { finishes.push(finish) }
+  }
+
+  finishes
 }
 
 // Says that no judge has lost their rank or their score, that the cutoff hasn't moved, and that a
@@ -427,12 +467,8 @@ pub fn Round.replay(edit self, change: Change) -> Bool {
 
   match change.event {
     :scored(judge, points) => @record_score(name, judge, points, change.at) is :recorded
-    :overdue(overdue, reserve) => @hand_over(name, change.at)
-      == Handover { project: name, overdue, reserve }
-    :cut_off => {
-      @apply_cutoff(name, change.at)
-      not @is_open(name)
-    }
+    :overdue(_, _) => @hand_over(name, change.at) == change
+    :cut_off => @apply_cutoff(name, change.at) == change
   }
 }
 
@@ -521,10 +557,15 @@ spec fn is_shut_down(project: Project, previous: Project, now: Duration) -> Bool
       }
 }
 
-pub fn Round.shut_down(edit self, now: Duration) {
+// Finishes every project, and returns the finishes of those whose cutoff had passed.
+pub fn Round.shut_down(edit self, now: Duration) -> List<Change> {
   claim every name, project in old @projects { is_shut_down(@projects[name], project, now) }
+  claim every change: Change {
+    result.has(change) == is_passed_cutoff(change, old @projects, now)
+  }
 
   names = @projects.keys()
+  var finishes = List<Change>()
   for at, name in names {
     invariant every key, project in old @projects {
       @projects.get(key) is some(current)
@@ -535,11 +576,18 @@ pub fn Round.shut_down(edit self, now: Duration) {
         }
     }
 
+    invariant every change: Change {
+      finishes.has(change)
+        == (names[..at].has(change.project) and is_passed_cutoff(change, old @projects, now))
+    }
+
     edit project = @projects[name]
     if project.status is not :open { continue }
-    project.shut_down(now)
+    if project.shut_down(now) is some(finish) { finishes.push(finish) }
     @reports.push_back(project.report())
   }
+
+  finishes
 }
 
 pub fn Round.take_report(edit self) -> Report? {

@@ -1,9 +1,11 @@
 import ./ledger { Ledger }
-import ./project { Score }
+import ./project { Event, Score }
 
 fn new_project(name: Str, judges: [Text; 3], cutoff: Duration = 30m) -> Project {
   Project.new(name, judges, [], cutoff, 10m)
 }
+
+fn change(at: Duration, name: Str, event: Event) -> Change { Change { at, project: name, event } }
 
 fn Round.take_all_assignments(edit self, judge: Str) -> List<Text> {
   var names = List<Text>()
@@ -78,11 +80,9 @@ test "a shutdown reports in the order of the projects, whether or not their cuto
     [new_project("a", ["ann", "bo", "cy"]), new_project("b", ["ann", "bo", "cy"], 5m)],
     [],
   )
-  round.shut_down(6m)
+  expect round.shut_down(6m) == [change(6m, "b", :cut_off)]
   for name in ["a", "b"] { expect round.take_report()?.project == name }
 }
-
-fn change(at: Duration, name: Str, event: Event) -> Change { Change { at, project: name, event } }
 
 test "replaying a round's changes brings back its scores, ranks and finishes" {
   var round = Round.new([new_project("a", ["ann", "bo", "cy"])], ["ray", "sue"])
@@ -90,11 +90,12 @@ test "replaying a round's changes brings back its scores, ranks and finishes" {
   expect round.replay(change(11m, "a", :overdue("ann", "ray")))
   expect round.replay(change(11m, "a", :overdue("cy", "sue")))
   expect round.replay(change(12m, "a", :scored("sue", 50)))
-  expect round.next_deadline() == 21m and round.passed_cutoffs(30m) == []
+  expect round.next_deadline() == 21m and round.apply_cutoffs(30m) == []
 
-  expect round.passed_cutoffs(31m) == [change(31m, "a", :cut_off)]
+  var live = copy round
+  expect live.apply_cutoffs(31m) == [change(31m, "a", :cut_off)]
   expect round.replay(change(31m, "a", :cut_off))
-  expect round.passed_cutoffs(32m) == []
+  expect round.apply_cutoffs(32m) == []
   expect round.take_report()?.scores
     == [Score { rank: 2, judge: "bo", points: 80 }, Score { rank: 5, judge: "sue", points: 50 }]
 }
@@ -287,7 +288,7 @@ test "a round agrees with a slow model" (
     }
 
     if shutdown == minute {
-      round.shut_down(1m * minute)
+      _ = round.shut_down(1m * minute)
       for edit project in model.projects {
         if project.report is none { project.finish(can_close: false) }
       }
@@ -344,11 +345,7 @@ test "a round that's stopped and carried on agrees with a slow model" (
         extra_minutes = minutes
       }
 
-      for cutoff in resumed.passed_cutoffs(1m * minute) {
-        expect resumed.replay(cutoff)
-        on_disk.push(:change(cutoff))
-      }
-
+      for finish in resumed.apply_cutoffs(1m * minute) { on_disk.push(:change(finish)) }
       resumed.resume(1m * (minute + 1))
       (run, is_up, reports) = (Ledger.new(resumed, has_record: true), true, [])
       model = Model { ..saved_model, restarted: minute, extra_minutes }

@@ -9,9 +9,8 @@ import ./ledger { Ledger }
 import ./link
 import ./logbook
 import ./plan { Plan }
-import ./project { Handover }
+import ./project { Change }
 import ./record { Record, Run }
-import ./round { Change }
 
 pub data Outcome {
   closed: Int = 0,
@@ -103,7 +102,7 @@ fn keep_time(clock: RoundClock) {
     if tasks.sleep(sleep_time(deadline - clock.now())) is not :woke { return }
     now = clock.now()
     if not inbox.catch_up(now) { return }
-    for handover in Desk.advance(now) { announce(handover) }
+    for change in Desk.advance(now) { announce_if_overdue(change) }
     desk.changed.wake_all()
   }
 }
@@ -122,12 +121,13 @@ fn sleep_time(until_deadline: Duration) -> Duration {
   max(until_deadline, 0s) + 1ms
 }
 
-fn announce(handover: Handover) {
-  if handover.reserve is some(reserve) {
+fn announce_if_overdue(change: Change) {
+  :overdue(judge, added) = change.event else return
+  if added is some(reserve) {
     desk.assigned_to(reserve).wake_all()
-    logbook.line("{handover.project}: {handover.overdue} is overdue, so {reserve} is added")
+    logbook.line("{change.project}: {judge} is overdue, so {reserve} is added")
   } else {
-    logbook.line("{handover.project}: {handover.overdue} is overdue, and no reserve is eligible")
+    logbook.line("{change.project}: {judge} is overdue, and no reserve is eligible")
   }
 }
 
