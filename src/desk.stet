@@ -12,16 +12,20 @@ pub shared port Desk = Ledger {
   advance,
   next_deadline,
   shut_down,
+  has_shut_down,
   take_report,
+  has_unsaved,
   take_unsaved,
   mark_saved,
-  stop_saving,
+  stop_judging,
+  report_unfinished,
   hold_receipt,
   take_receipt,
   judges_awaiting_receipts,
 }
 
-// This is woken after any call that may have left a change to save or a report to print.
+// This is woken after any call that may have left a change to save or a report to print, or shut
+// the round down.
 pub const changed = tasks.Notify.new()
 
 const assigned = tasks.Notify.new()

@@ -16,7 +16,7 @@ pub type Ledger {
   saved: Round?,
   unsaved: List<Change> = [],
   held: Map<Text, List<HeldReceipt>> = Map(),  // for each judge, the oldest first
-  has_shut_down: Bool = false,
+  is_shut_down: Bool = false,
   // The projects that were reported only because the worker stopped. The record has them as open.
   left_open: Set<Text> = Set(),
 }
@@ -115,20 +115,22 @@ pub fn Ledger.advance(edit self, now: Duration) -> List<Change> {
   changes
 }
 
-// With a record, the unfinished projects are reported only after `stop_saving`.
+// With a record, the unfinished projects are reported only by `report_unfinished`.
 pub fn Ledger.shut_down(edit self, now: Duration) {
   claim Round.shut_down(_, now) called
   claim identical(@saved, old @saved)
 
   finishes = @live.shut_down(now)
   if @has_record() { @unsaved.append(finishes) }
-  @has_shut_down = true
+  @is_shut_down = true
 }
 
-// Returns the changes to save next. They're empty once there can be no more, and none until either.
-pub fn Ledger.take_unsaved(edit self) -> List<Change>? {
-  if @unsaved.is_empty() and not @has_shut_down { none } else { replace(edit @unsaved, []) }
-}
+// After a shutdown, nothing more can happen that has to be saved.
+pub fn Ledger.has_shut_down(self) -> Bool { @is_shut_down }
+
+pub fn Ledger.has_unsaved(self) -> Bool { not @unsaved.is_empty() }
+
+pub fn Ledger.take_unsaved(edit self) -> List<Change> { replace(edit @unsaved, []) }
 
 // Call this once the changes from `take_unsaved` are on disk.
 pub fn Ledger.mark_saved(edit self, changes: [Change]) {
@@ -138,11 +140,16 @@ pub fn Ledger.mark_saved(edit self, changes: [Change]) {
   }
 }
 
-// No cutoff has passed at this time.
-const earliest_time = Duration.from_seconds(Int.min_value())
+// Call this if saving fails. From then on, no score is accepted and nothing more is assigned.
+pub fn Ledger.stop_judging(edit self) {
+  claim identical(@saved, old @saved)
 
-// Ends the round with what has been saved, which after a failure is less than what happened.
-pub fn Ledger.stop_saving(edit self) {
+  _ = @live.abandon()
+}
+
+// Call this once the last save is done or has failed. It reports each project that the record has
+// as open, with just the scores that were saved.
+pub fn Ledger.report_unfinished(edit self) {
   // It adds no score and closes no project.
   claim if old @saved is some(previous) {
     @saved is some(saved) and every name, project in previous.projects {
@@ -153,10 +160,7 @@ pub fn Ledger.stop_saving(edit self) {
     }
   }
 
-  _ = @live.shut_down(earliest_time)
-  edit saved = @saved else return
-  @left_open.extend(saved.open_projects())
-  _ = saved.shut_down(earliest_time)
+  if edit @saved is some(saved) { @left_open.extend(saved.abandon()) }
 }
 
 // Says whether any later run on the record would bear the receipt out.

@@ -6,9 +6,7 @@ fn volcano() -> Ledger {
   Ledger.new(Round.new([project], ["ray"]), has_record: true)
 }
 
-fn Ledger.save(edit self) {
-  if @take_unsaved() is some(changes) { @mark_saved(changes) }
-}
+fn Ledger.save(edit self) { @mark_saved(@take_unsaved()) }
 
 fn Ledger.send_score(edit self, judge: Str, now: Duration) {
   verdict = @record_score("volcano", judge, 5, now)
@@ -24,7 +22,7 @@ fn Ledger.verdicts(edit self, judge: Str) -> List<Verdict> {
 test "each copy of a score gets its receipt, but only once that score is saved" {
   var ledger = volcano()
   for _ in 0..3 { ledger.send_score("ann", 1m) }
-  changes = ledger.take_unsaved() else panic("there's a score")
+  changes = ledger.take_unsaved()
   ledger.send_score("bo", 2m)
   ledger.send_score("ray", 2m)
   expect ledger.verdicts("ann") == [] and ledger.verdicts("ray") == [:not_assigned]
@@ -71,16 +69,16 @@ test "a score is too late only once its project's finish is saved" {
   if each(true, false) { _ = ledger.advance(31m) } else { ledger.shut_down(31m) }
   expect ledger.verdicts("ann") == [] and ledger.take_report() is none
   ledger.save()
-  ledger.stop_saving()
+  ledger.report_unfinished()
   expect ledger.verdicts("ann") == [:too_late] and ledger.take_report()?.status == :incomplete
 }
 
 test "a shutdown before the cutoff isn't saved, and turns no score away for good" {
   var ledger = volcano()
-  expect ledger.take_unsaved() is none
+  expect not ledger.has_unsaved() and not ledger.has_shut_down()
   ledger.shut_down(1m)
-  expect ledger.take_unsaved() == []
-  ledger.stop_saving()
+  expect not ledger.has_unsaved() and ledger.has_shut_down()
+  ledger.report_unfinished()
   ledger.send_score("ann", 2m)
   expect ledger.verdicts("ann") == [] and ledger.take_report()?.status == :incomplete
 }
@@ -90,7 +88,8 @@ test "a score that wasn't saved gets no receipt and closes no project" {
   for judge in ["ann", "bo"] { ledger.send_score(judge, 1m) }
   ledger.save()
   ledger.send_score("cy", 2m)
-  ledger.stop_saving()
+  ledger.stop_judging()
+  ledger.report_unfinished()
   ledger.send_score("cy", 3m)
 
   expect ledger.verdicts("ann") == [:recorded] and ledger.verdicts("cy") == []
@@ -99,4 +98,12 @@ test "a score that wasn't saved gets no receipt and closes no project" {
     Score { rank: 2, judge: "bo", points: 5 },
   ]
   expect ledger.take_report() == Report { project: "volcano", status: :incomplete, scores }
+}
+
+test "once the judging has stopped, no score is accepted and nothing more is assigned" {
+  var ledger = volcano()
+  ledger.stop_judging()
+  expect ledger.record_score("volcano", "ann", 5, 1m) == :too_late
+  expect not ledger.needs_sending("volcano", "bo", 1m) and ledger.advance(11m) == []
+  expect ledger.next_deadline() is none and not ledger.has_unsaved()
 }

@@ -117,9 +117,8 @@ fn write_each(write: fn(Str)) {
   }
 }
 
-// Waits until every line has been written. After a cancel, it gives up once `grace` has passed.
-pub fn flush(grace: Duration) {
-  if not wait_until_written() { _ = tasks.uncanceled(grace, () => wait_until_written()) }
-}
+// Waits until every line has been written, or returns false if the task is canceled first.
+pub fn flush() -> Bool { written.wait_until(forever, () => Logbook.is_empty()) }
 
-fn wait_until_written() -> Bool { written.wait_until(forever, () => Logbook.is_empty()) }
+// Waits until every line has been written or `limit` has passed, even if the task is canceled.
+pub fn flush_within(limit: Duration) { _ = tasks.uncanceled(limit, () => flush()) }

@@ -340,8 +340,16 @@ pub fn Project.shut_down(edit self, now: Duration) -> Change? {
   }
 
   finish = @apply_cutoff(now)
-  if @status is :open { @status = :incomplete }
+  @abandon()
   finish
+}
+
+// Makes the project incomplete if it's open, whatever its scores and its cutoff.
+pub fn Project.abandon(edit self) {
+  claim @seats == old @seats
+  claim if old @status is :open { @status is :incomplete }
+
+  if @status is :open { @status = :incomplete }
 }
 
 // Says that the project is open, and that its cutoff has passed or an overdue judge needs a

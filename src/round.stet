@@ -141,8 +141,6 @@ pub fn Round.has_score(self, name: Str, judge: Str) -> Bool {
 
 pub fn Round.is_open(self, name: Str) -> Bool { @projects.get(name)?.status == :open }
 
-pub fn Round.open_projects(self) -> List<Text> { @projects.keys().filter(name => @is_open(name)) }
-
 // The timekeeper sleeps through replies, so none may bring the next deadline forward.
 spec fn is_no_sooner(deadline: Duration?, previous: Duration?) -> Bool {
   if deadline is some(time) {
@@ -588,6 +586,32 @@ pub fn Round.shut_down(edit self, now: Duration) -> List<Change> {
   }
 
   finishes
+}
+
+spec fn is_abandoned(project: Project, previous: Project) -> Bool {
+  project.seats == previous.seats
+    and project.status == if previous.status is :open { :incomplete } else { previous.status }
+}
+
+// Reports each open project as incomplete, even if its cutoff has passed, and returns their names.
+pub fn Round.abandon(edit self) -> List<Text> {
+  claim every name, project in old @projects {
+    is_abandoned(@projects[name], project) and result.has(name) == (project.status is :open)
+  }
+
+  names = @projects.keys().filter(name => @is_open(name))
+  for at, name in names {
+    invariant every key, project in old @projects {
+      @projects.get(key) is some(current)
+        and if names[..at].has(key) { is_abandoned(current, project) } else { current == project }
+    }
+
+    edit project = @projects[name]
+    project.abandon()
+    @reports.push_back(project.report())
+  }
+
+  names
 }
 
 pub fn Round.take_report(edit self) -> Report? {

@@ -365,7 +365,7 @@ test "a round that's stopped and carried on agrees with a slow model" (
 
     if fate is :gets_a_signal { run.shut_down(1m * minute) }
     if fate is not :saves_later | :is_killed {
-      changes = run.take_unsaved() else []
+      changes = run.take_unsaved()
       for change in changes { on_disk.push(:change(change)) }
       run.mark_saved(changes)
       saved_model = model

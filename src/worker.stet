@@ -1,5 +1,17 @@
 // Runs a round: a link to each tablet, a timekeeper, a keeper of the record and a printer of
 // reports, all at once.
+//
+// The tasks end in one chain, wherever that starts:
+//
+//   1. The printer ends at the last report, which cancels the links and the timekeeper.
+//   2. The timekeeper shuts the round down once it's canceled or has no deadline left.
+//   3. The keeper saves all that came before the shutdown, and has the unfinished projects reported.
+//      With no record there's no keeper, and the shutdown reports them itself.
+//
+// - If every project finishes, the chain runs 1, 2, 3, unless the timekeeper sees that first.
+//   Either way, none is left for 3 to report.
+// - A signal cancels only the timekeeper, so the chain runs 2, 3, 1.
+// - At a failure to save, the keeper stops the judging, and the chain runs 3, 1, 2.
 import io
 import json
 import tasks
@@ -19,7 +31,7 @@ pub data Outcome {
   has_saving_failed: Bool = false,
 }
 
-// How long an unread log may keep the worker from stopping at a signal.
+// How long an unread log may keep the worker from stopping at a signal or a failure to save.
 const log_grace = 5s
 
 // Returns once every project has been reported and the log has been written.
@@ -39,19 +51,21 @@ pub fn run(round_plan: Plan, edit this_run: Run) -> Outcome {
   outcome = judge_projects(round_plan, edit this_run)
   for tablet in round_plan.tablets { logbook.sum_up_complaints(tablet.judge) }
   logbook.line("{outcome.closed} closed, {outcome.incomplete} incomplete")
-
-  if outcome.has_output_failed {
-    logbook.flush(forever)  // The log holds reports.
-  } else if outcome.has_saving_failed {
-    tasks.limit_waits(0s, () => logbook.flush(log_grace))  // This is as after a signal.
-  } else {
-    logbook.flush(log_grace)
-  }
-
+  flush_log(outcome)
   outcome
 }
 
-// A cancel reaches only the timekeeper, which then shuts the round down.
+fn flush_log(outcome: Outcome) {
+  if outcome.has_output_failed {
+    logbook.flush_within(forever)  // The log holds reports.
+  } else if outcome.has_saving_failed {
+    logbook.flush_within(log_grace)
+  } else {
+    has_had_signal = not logbook.flush()
+    if has_had_signal { logbook.flush_within(log_grace) }
+  }
+}
+
 fn judge_projects(round_plan: Plan, edit this_run: Run) -> Outcome {
   // The round acts on a time from the clock, and only once every link has read up to then.
   claim before Desk.advance(now) {
@@ -69,35 +83,42 @@ fn judge_projects(round_plan: Plan, edit this_run: Run) -> Outcome {
   with Desk = Ledger.new(this_run.round, this_run.record is not none),
       Inbox = inbox.ReadMarks.new() {
     (has_saved, outcome) = tasks.all(
-      () => {
-        edit file = this_run.record else return true
-        tasks.uncanceled(forever, () => keep_record(edit file, clock))
-      },
-      () => tasks.cancel_when(
-        () => tasks.uncanceled(forever, () => serve_until_reported(round_plan, clock)),
-        () => {
-          keep_time(clock)
-          tasks.uncanceled(forever, () => shut_down(clock.now()))
-        },
-      ),
+      () => if edit this_run.record is some(file) { keep_record(edit file, clock) } else { true },
+      () => judge_until_reported(round_plan, clock),
     )
 
     Outcome { ..outcome, has_saving_failed: not has_saved }
   }
 }
 
+// The last report cancels the timekeeper.
+fn judge_until_reported(round_plan: Plan, clock: RoundClock) -> Outcome {
+  tasks.cancel_when(() => serve_until_reported(round_plan, clock), () => keep_time(clock))
+}
+
+// The last report cancels the links. Neither a signal nor the timekeeper's end reaches them or the
+// printer, since there are still replies to read and reports to print.
 fn serve_until_reported(round_plan: Plan, clock: RoundClock) -> Outcome {
-  tasks.cancel_when(
-    () => print_reports(round_plan.projects.size),
-    () => tasks.map(
-      round_plan.tablets,
-      tablet => link.serve(tablet, clock, round_plan.resend_every),
+  tasks.uncanceled(
+    forever,
+    () => tasks.cancel_when(
+      () => print_reports(round_plan.projects.size),
+      () => tasks.map(
+        round_plan.tablets,
+        tablet => link.serve(tablet, clock, round_plan.resend_every),
+      ),
     ),
   )
 }
 
-// Runs until every project has finished or the task is canceled.
+// This is the timekeeper. However it ends, it shuts the round down.
 fn keep_time(clock: RoundClock) {
+  pass_deadlines(clock)
+  tasks.uncanceled(forever, () => shut_down(clock.now()))
+}
+
+// Runs until every project has finished or the task is canceled.
+fn pass_deadlines(clock: RoundClock) {
   while Desk.next_deadline() is some(deadline) {
     if tasks.sleep(sleep_time(deadline - clock.now())) is not :woke { return }
     now = clock.now()
@@ -131,24 +152,31 @@ fn announce_if_overdue(change: Change) {
   }
 }
 
-// Saves changes until the round has shut down, or returns false as soon as that fails. Those that
-// come during one write all go in the next.
+// This is the keeper, which returns false if saving failed. A signal doesn't reach it, since there
+// may still be changes to save.
 fn keep_record(edit file: Record, clock: RoundClock) -> Bool {
-  var has_saved = true
-  while desk.changed.wait_for_item(() => Desk.take_unsaved()) is :ok(changes) and changes.size > 0 {
+  has_saved = tasks.uncanceled(forever, () => save_until_shut_down(edit file, clock))
+  if not has_saved { Desk.stop_judging() }
+  Desk.report_unfinished()
+  desk.changed.wake_all()
+  has_saved
+}
+
+// Returns false as soon as a save fails. The changes that come during one write all go in the next.
+fn save_until_shut_down(edit file: Record, clock: RoundClock) -> Bool {
+  loop {
+    _ = desk.changed.wait_until(forever, () => Desk.has_unsaved() or Desk.has_shut_down())
+    if not Desk.has_unsaved() { return true }
+
+    changes = Desk.take_unsaved()
     file.save(changes, clock) catch e {
       logbook.line("can't save the round, so it stops here: {e}")
-      has_saved = false
-      break
+      return false
     }
 
     Desk.mark_saved(changes)
     release(changes)
   }
-
-  Desk.stop_saving()
-  desk.changed.wake_all()
-  has_saved
 }
 
 // Wakes the tasks whose assignments, receipts and reports were waiting for these to be saved.
@@ -161,6 +189,7 @@ fn release(changes: [Change]) {
   desk.changed.wake_all()
 }
 
+// This is the printer.
 fn print_reports(project_count: Size) -> Outcome {
   var outcome = Outcome {}
   while outcome.closed + outcome.incomplete < project_count {
