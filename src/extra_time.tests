@@ -189,6 +189,11 @@ test "a record in which the extra time goes down is damaged" with scenarios {
   with_round(two_projects, () => {
     write_record(2s, [entry_at(1s, 1s, "volcano", :scored("bo", 80))])
     expect_refused("round.json", "round.rec", "is damaged at line 2")
+    write_record(none, [
+      entry_at(1s, 2s, "volcano", :scored("bo", 80)),
+      entry_at(1s, 1s, "volcano", :scored("cy", 70)),
+    ])
+    expect_refused("round.json", "round.rec", "is damaged at line 3")
     write_record(-1s, [])
     expect_refused("round.json", "round.rec", "is damaged at line 1")
   })

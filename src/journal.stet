@@ -37,6 +37,15 @@ pub data Journal {
 
 pub type Flaw = not_a_record | damaged(line: Size)
 
+// Lines are numbered from 1, as in an editor. The heading shares the first with the Start.
+const start_line = 1
+const first_entry_line = start_line + 1
+
+pub fn Flaw.in_start() -> Flaw { :damaged(start_line) }
+
+// `at` is the entry's position in a Journal.
+pub fn Flaw.in_entry(at: Size) -> Flaw { :damaged(first_entry_line + at) }
+
 // Returns the line that comes after one with this checksum, and moves the checksum on.
 fn frame(body: [u8], edit checksum: u32) -> List<u8> {
   checksum = crc.crc32(checksum, body)
@@ -88,8 +97,9 @@ pub fn read(contents: [u8]) -> Journal {
   journal
 }
 
+// Blames the write that comes after those that have been read.
 fn Journal.damage(self) -> Flaw {
-  :damaged(if @start is none { 1 } else { @entries.size + 2 })
+  if @start is none { Flaw.in_start() } else { Flaw.in_entry(@entries.size) }
 }
 
 // Says whether these bytes may be what a crash left of a single line. Its size and its line break

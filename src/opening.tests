@@ -79,7 +79,7 @@ type Minutes = Int where 1 <= it <= 6
 type Downtime = Int where 1 <= it <= 3
 
 // A run begins just after a whole minute. Cutoffs are at half past, which only a long run reaches.
-data Restart { downtime: Downtime, extra_time: Minutes?, is_long: Bool, is_killed: Bool }
+data DrawnRestart { downtime: Downtime, extra_time: Minutes?, is_long: Bool, is_killed: Bool }
 
 test "the six opening lines come in their fixed order" with scenarios {
   projects: List<(Text, Duration)> = [("volcano", 20s), ("lemons", 5s), ("magnets", 2s)]
@@ -208,7 +208,7 @@ test "extra time is too late for a project that closed at its cutoff, but not on
 
 test "over any series of restarts, each log begins with just what that restart cost" (
   cutoffs: [Minutes; 3],
-  restarts: [Restart; 4],
+  restarts: [DrawnRestart; 4],
 ) with scenarios {
   names: List<Text> = ["volcano", "lemons", "mold"]
   projects = List.filled_by(3, at => (copy names[at], 1m * cutoffs[at] + 30s))

@@ -2,8 +2,8 @@
 import io
 import system
 import ./desk { RoundClock }
-import ./journal { Entry, Journal, Start }
-import ./logbook
+import ./journal { Entry, Flaw, Journal, Start }
+import ./opening { Opening }
 import ./plan { Plan }
 import ./project { Change }
 import ./round { Round }
@@ -14,12 +14,7 @@ const lock_wait = 250ms
 pub unique type Record { file: io.Appender, checksum: u32 }
 
 // What a run begins with. If there's a record, it holds this round.
-pub unique data Run {
-  round: Round,
-  clock: RoundClock,
-  record: Record?,
-  missed_extra_time: Int = 0,  // how many projects were cut off before this run raised it
-}
+pub unique data Run { round: Round, clock: RoundClock, record: Record? }
 
 pub fn Run.without_record(round_plan: Plan, extra_time: Duration?) -> Run {
   claim result.round.extra_time == (extra_time else 0s)
@@ -27,6 +22,7 @@ pub fn Run.without_record(round_plan: Plan, extra_time: Duration?) -> Run {
   clock = RoundClock.new(0s)
   var fresh = Round.new(round_plan.projects, round_plan.reserves)
   if extra_time is some(total) and not fresh.extend(total) { panic("extra time is above 0") }
+  Opening { extra_time: fresh.extra_time }.log()
   Run { round: fresh, clock, record: none }
 }
 
@@ -36,7 +32,7 @@ pub type Reason =
   | has_round_file
   | different_round
   | more_extra_time
-  | flawed(journal.Flaw)
+  | flawed(Flaw)
   | in_use
   | unusable(system.FsError)
 
@@ -71,7 +67,7 @@ pub fn open(path: Path, round_plan: Plan, extra_time: Duration?) -> Run {
   start_or_carry_on(path, round_plan, extra_time) catch e {
     reason: Reason = match e {
       Reason(reason) => reason
-      journal.Flaw(flaw) => :flawed(flaw)
+      Flaw(flaw) => :flawed(flaw)
       io.Error(error) => if error.reason is :busy { :in_use } else { :unusable(error.reason) }
     }
 
@@ -109,72 +105,28 @@ fn start_or_carry_on(path: Path, round_plan: Plan, extra_time: Duration?) -> Run
       and (Start.encode returned opened.file.added or Entry.encode returned opened.file.added)
   }
 
-  existed = io.exists(path)
-  var file = io.open_appender(path, wait: lock_wait)
-  contents = read_contents(file.file)
-  found = journal.read(contents)
+  var locked = lock_and_read(path)
+  found = journal.read(locked.contents)
   var resumed = replay(found, round_plan)
-  is_raised = (extra_time else 0s) > resumed.extra_time
-  missed_extra_time = if is_raised { found.cutoff_count() } else { 0 }
+  saved_extra_time = resumed.extra_time
 
-  // This comes first, to save the projects whose cutoffs passed while the worker was down.
+  // This comes before the cutoffs, to save the projects whose cutoffs passed during an outage.
   if extra_time is some(total) and not resumed.extend(total) { fail Reason.more_extra_time }
 
-  // A killed worker may not have synced its last write, and only the last may be at risk.
-  if not contents.is_empty() { file.sync() }
-
+  locked.sync_contents()
   date = Clock.now()
   time = found.time_at(date)
   clock = RoundClock.new(time)
-  changes = resumed.apply_cutoffs(time)
+  first = Entry { date, time, extra_time, changes: resumed.apply_cutoffs(time) }
+  (bytes, checksum) = encode_first_write(found, first, round_plan)
+  locked.write_or_undo(found.size, bytes)
 
-  // Every run writes, even with nothing to add, which shows that the file can be written.
-  var checksum = found.checksum
-  first_write = if found.start is none {
-    Start { fingerprint: round_plan.fingerprint(), date, extra_time }.encode(edit checksum)
-  } else {
-    Entry { date, time, extra_time, changes }.encode(edit checksum)
-  }
-
-  dropped = contents[found.size..]
-  write_at_end(edit file, found.size, first_write) catch e {
-    if not existed and contents.is_empty() {
-      io.remove(path) catch _ {}
-    } else {
-      put_back(edit file, found.size, dropped) catch _ {}
-    }
-
-    fail e
-  }
-
-  if not dropped.is_empty() {
-    logbook.line(
-      "the record's end was unreadable, and may have held scores; bytes dropped: {dropped.size}"
-    )
-  }
-
-  if found.start is not none {
-    logbook.line("carrying on the round; scores saved: {found.score_count()}")
-    logbook.line("the round's clock resumes at second {time.seconds()}")
-    if not changes.is_empty() {
-      logbook.line("projects whose cutoffs passed while the worker was down: {changes.size}")
-    }
-
-    resumed.resume(clock.now() + round_plan.resend_every * 2)
-  }
-
-  Run { round: resumed, clock, record: Record { file, checksum }, missed_extra_time }
+  Opening.of(found, locked.contents.size, saved_extra_time, first).log()
+  if found.start is not none { resumed.resume(clock.now() + round_plan.resend_every * 2) }
+  Run { round: resumed, clock, record: Record { file: take locked.file, checksum } }
 }
 
-// It looks at the heading first, since some other file may be too large to read.
-fn read_contents(file: io.File) -> List<u8> {
-  if file.read_exact(0, journal.heading.size) is some(first) and not journal.has_heading(first) {
-    fail journal.Flaw.not_a_record
-  }
-
-  file.read_all()
-}
-
+// Returns the round as the record has it, which is a new one if nothing was saved.
 fn replay(found: Journal, round_plan: Plan) -> Round {
   claim if succeeds and found.start is some(start) { Plan.fingerprint returned start.fingerprint }
   claim if succeeds {
@@ -187,40 +139,85 @@ fn replay(found: Journal, round_plan: Plan) -> Round {
   }
 
   var resumed = Round.new(round_plan.projects, round_plan.reserves)
-  if found.start?.extra_time is some(total) and not resumed.extend(total) {
-    fail journal.Flaw.damaged(1)
-  }
+  if found.start?.extra_time is some(total) and not resumed.extend(total) { fail Flaw.in_start() }
 
   // Each change is replayed with the extra time that it was made with.
   for at, entry in found.entries {
-    if entry.extra_time is some(total) and not resumed.extend(total) {
-      fail journal.Flaw.damaged(at + 2)
-    }
+    if entry.extra_time is some(total) and not resumed.extend(total) { fail Flaw.in_entry(at) }
 
     for change in entry.changes {
-      if not resumed.replay(change) { fail journal.Flaw.damaged(at + 2) }
+      if not resumed.replay(change) { fail Flaw.in_entry(at) }
     }
   }
 
   resumed
 }
 
-// Drops what's past `end`, which is a write that was cut short, and saves `bytes` there.
-fn write_at_end(edit file: io.Appender, end: Size, bytes: [u8]) {
-  if file.size > end {
-    file.cut_to(end)
-    file.sync()  // Otherwise a power cut could mix the dropped bytes with the new ones.
+// Returns a run's first write and its checksum. Every run writes, even with nothing to add, which
+// shows that the file can be written. A new round has no changes yet, and begins with its Start.
+fn encode_first_write(found: Journal, first: Entry, round_plan: Plan) -> (List<u8>, u32) {
+  var checksum = found.checksum
+  bytes = if found.start is none {
+    fingerprint = round_plan.fingerprint()
+    Start { fingerprint, date: first.date, extra_time: first.extra_time }.encode(edit checksum)
+  } else {
+    first.encode(edit checksum)
   }
 
-  file.add(bytes)
-  file.sync()
+  (bytes, checksum)
 }
 
-// Undoes a `write_at_end` that failed, since a file that's refused is left as it was.
-fn put_back(edit file: io.Appender, end: Size, dropped: [u8]) {
-  if dropped.is_empty() { return }
-  file.cut_to(end)
-  file.add(dropped)
+// The file while a run is starting, and may yet refuse it. `contents` is what it was found with.
+unique data LockedFile { path: Path, file: io.Appender, contents: List<u8>, is_new: Bool }
+
+fn lock_and_read(path: Path) -> LockedFile {
+  existed = io.exists(path)
+  file = io.open_appender(path, wait: lock_wait)
+  contents = read_contents(file.file)
+  is_new = not existed and contents.is_empty()
+  LockedFile { path, file, contents, is_new }
+}
+
+// It looks at the heading first, since some other file may be too large to read.
+fn read_contents(file: io.File) -> List<u8> {
+  if file.read_exact(0, journal.heading.size) is some(first) and not journal.has_heading(first) {
+    fail Flaw.not_a_record
+  }
+
+  file.read_all()
+}
+
+// A killed worker may not have synced its last write, and only the last may be at risk.
+fn LockedFile.sync_contents(edit self) {
+  if not @contents.is_empty() { @file.sync() }
+}
+
+// A file that's refused is left as it was, so this tries to undo a write that fails.
+fn LockedFile.write_or_undo(edit self, end: Size, bytes: [u8]) {
+  @write_at(end, bytes) catch e {
+    @undo_write_at(end) catch _ {}
+    fail e
+  }
+}
+
+// Drops what's past `end`, which is a write that was cut short, and saves `bytes` there.
+fn LockedFile.write_at(edit self, end: Size, bytes: [u8]) {
+  if @file.size > end {
+    @file.cut_to(end)
+    @file.sync()  // Otherwise a power cut could mix the dropped bytes with the new ones.
+  }
+
+  @file.add(bytes)
+  @file.sync()
+}
+
+fn LockedFile.undo_write_at(edit self, end: Size) {
+  if @is_new {
+    io.remove(@path)
+  } else if @contents.size > end {
+    @file.cut_to(end)
+    @file.add(@contents[end..])
+  }
 }
 
 // Returns once the changes are safe from a power cut.

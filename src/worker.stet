@@ -40,14 +40,6 @@ pub fn run(round_plan: Plan, edit this_run: Run) -> Outcome {
   claim never uses Log
   claim never uses Stdout except [io.write_stdout]
 
-  if this_run.round.extra_time > 0s {
-    logbook.line("extra time in seconds: {this_run.round.extra_time.float_seconds()}")
-  }
-
-  if this_run.missed_extra_time > 0 {
-    logbook.line("projects for which the extra time came too late: {this_run.missed_extra_time}")
-  }
-
   outcome = judge_projects(round_plan, edit this_run)
   for tablet in round_plan.tablets { logbook.sum_up_complaints(tablet.judge) }
   logbook.line("{outcome.closed} closed, {outcome.incomplete} incomplete")
