@@ -1,17 +1,31 @@
 # Judging round collector
 
-A worker for a science fair's judging round. It sends assignments to judges' tablets, adds a conflict-free reserve for each overdue judge, and closes each project with the scores of the three earliest-assigned judges who answered by its cutoff.
+This program collects the judges' scores during a science fair's judging round. The organizer lists the judges and the projects in a round file, and runs the program, which this page calls the worker.
 
-## Running it
+The worker sends each project to the tablets of its three judges, who are ranked in the order that they were assigned. If a judge is overdue, it adds a reserve judge who has no conflict of interest with that project. The project then closes with the scores of the three earliest-assigned judges who answered by its cutoff. If it has fewer than three, it's reported as incomplete, with the scores that it has.
+
+## Running a round
+
+The example has one project, volcano, and a small Python script that stands in for the tablets on UDP ports 7001 to 7005. Run these from the top of the repository:
 
     stet build
+    python3 example/tablets.py &
     tmp/main example/round.json
 
-It prints a line of JSON for each project as that finishes, and logs each score and each reserve to standard error. No tablets answer in the example, so after five seconds it prints:
+Over the next five seconds, it prints:
 
-    {"project":"volcano","status":"incomplete","scores":[]}
+    "volcano": ann scored 90
+    "volcano": cy scored 70
+    "volcano": bo is overdue, so sue is added
+    "volcano": sue scored 85
+    {"project":"volcano","status":"closed","scores":[{"rank":1,"judge":"ann","points":90},{"rank":3,"judge":"cy","points":70},{"rank":4,"judge":"sue","points":85}]}
+    1 closed, 0 incomplete
 
-With enough replies, `status` is `closed` and `scores` has three entries such as `{"rank":1,"judge":"ann","points":90}`. Ctrl-C, SIGTERM or SIGHUP reports the unfinished projects as incomplete, with their scores, and then ends the program by that signal.
+Bo's tablet is off, so he's overdue after two seconds. The first reserve, Ray, has a conflict with volcano, so Sue is added. A late score from Bo would still displace hers, so the project stays open until its cutoff.
+
+The line of JSON is the project's report. Each project gets one on standard output as it finishes, and its `status` is `closed` or `incomplete`. The other lines are the log, which goes to standard error.
+
+For a real fair, write your own [round file](#the-round-file), and [save the round](#saving-the-round-and-carrying-on) so that it can carry on after a crash. Ctrl-C, SIGTERM or SIGHUP reports the unfinished projects as incomplete, with their scores, and then ends the program by that signal.
 
 | Exit code | Meaning |
 |-|-|
@@ -63,7 +77,7 @@ Don't open a record that has extra time with a version of the worker from before
 
 ## The round file
 
-See [example/round.json](example/round.json).
+The round file is JSON with these fields, as in [example/round.json](example/round.json).
 
 | Field | Meaning |
 |-|-|
@@ -77,7 +91,7 @@ Each judge needs a tablet of their own, even one who has no work. Otherwise the 
 
 ## What a tablet does
 
-It listens for UDP datagrams, each of which is one JSON object. It replies from that same address and port, to wherever the assignment came from.
+A tablet listens for UDP datagrams, each of which is one JSON object. It replies from that same address and port, to wherever the assignment came from.
 
 | From | Message | When |
 |-|-|-|
