@@ -116,69 +116,34 @@ A judge is known only by their tablet's address, and nothing is encrypted, so us
 
 ## What's proved
 
-The rules below are about the replies that the worker has read. That it reads every reply that arrived before a cutoff or a shutdown also depends on how sockets behave, which is only tested.
+The proofs cover what the worker decides, for any replies in any order, once it has read them and worked out when they arrived. They don't show that it acts on time, or that it never crashes.
 
-The proofs also don't show that the worker never panics, or that its tasks do their work, or do it on time.
+- **The round is the one that was written.** Once the round file has been parsed and accepted, the round has just its projects and reserves, with their judges, conflicts and time limits. No two judges have the same tablet, as defined above.
+- **The right three scores count.** A closed project's report has exactly three, from the earliest-assigned judges whose scores were accepted. An incomplete project's report has every score that was accepted, or with a record every one that was saved.
+- **A project closes at the right point.** It closes before its cutoff exactly when its first three judges have all scored. Once its cutoff has passed it closes if it has three scores, unless that can't be saved. Otherwise, or if the round is stopped first, it's incomplete.
+- **Each project is finished once.** It then has exactly one report, and doesn't change for the rest of the run. Stopping the round finishes every project.
+- **Late scores are accepted until the cutoff.** While a project is open, each of its judges' first score is accepted up to the cutoff, and none is accepted after it. A score goes to the project that it names, no score or rank changes later, and a receipt gives the true verdict.
+- **Conflicts are respected.** Nobody is assigned or sent a project that they have a conflict with, and nobody judges one twice.
+- **Each overdue judge gets one reserve** when the worker checks its deadlines, unless none is eligible, the project holds three scores or its cutoff has come. The reserve is from the organizer's list, and has the next rank and the full time to answer. Nobody else is added.
+- **Extra time only moves the cutoffs of open projects.** A run has the total that it's given, or else the most that it read from its record, and never less than it read. With a record, the total is on disk before the run begins.
+- **With a record, nothing is promised before it's saved.** A `recorded` or `already_scored` receipt waits for the score to be on disk, and a `too_late` one waits for the project's finish. Assignments and reports go by what has been saved. That the worker switches this on whenever it has a record is only tested.
+- **A record is read before it's changed.** Nothing is added to it or cut from it until all that could be read from it has been replayed, and replaying loses no score or rank.
+- **Unreadable messages can't bury the log.** Each is counted against its own tablet, and only a tablet's first 11 add a line. No new line pushes out one that's waiting to be written.
 
-Once the round file has been parsed and accepted, the plan has its reserves and its projects, each with just the judges, conflicts and time limits that were written (src/plan.stet). Each judge has the tablet that was parsed for them, and no two have the same port and host name. The search for a shared tablet raises no false alarm, and it finds the first judge to repeat one and the judge who had it.
-
-These hold for each project (src/project.stet), for any replies in any order, given the times and names that the worker passes in:
-
-- A closed project reports exactly three scores, from the earliest-assigned judges whose scores were accepted. An incomplete one reports every score that it accepted.
-- It closes before its cutoff exactly when its first three judges have all scored. After the cutoff it closes if it has three scores. Otherwise, or at an earlier shutdown, it's incomplete. Once finished, it never changes.
-- While it's open, an assigned judge's first score is accepted up to the cutoff, and never after it. No score or rank changes later.
-- Nobody is assigned who has a conflict with it, or who is already judging it.
-- When its deadlines are checked before the cutoff and it has fewer than three scores, each overdue judge gets one reserve at the next rank, unless none is eligible.
-- A score that isn't recorded is `already_scored` if the project holds one from that judge, `not_assigned` if they aren't on its panel, and otherwise `too_late`.
-
-These hold for the round (src/round.stet), whatever calls the worker makes, in any order:
-
-- It has every project and reserve in the plan that it's given, and never gains or loses one.
-- Each open project's cutoff is the round file's plus the round's extra time, and no score is accepted after that.
-- A new total of extra time is refused if it's less than the old one, and otherwise replaces it. That moves the open projects' cutoffs, and changes nothing else about any project. Nothing else changes the extra time.
-- It hands out exactly one report for each finished project, with the scores described above, and none for an open one. A shutdown finishes every project, and loses no score.
-- Every judge on a panel, including each reserve, is queued to be told of it.
-- An acknowledgment or a score is applied to the project that it names, and changes no other project.
-- Once deadlines have been checked, no open project is past its cutoff. Every overdue judge has had a reserve, unless none was eligible, the project holds three scores, or the check came at the very moment of its cutoff. A check adds nobody but a listed reserve, at most one for each overdue judge, with the full time to answer. It changes no score, rank or judge's deadline, and leaves a project with nothing due alone.
-- The time that it gives for the next check of deadlines is neither early nor late. No reply brings it forward.
-- Replaying a saved change loses no rank or score, moves no cutoff, and changes no finished project and no other project. If it's accepted, the round has that score, that reserve at the next rank, or that finish.
-- The time that judges are given after a restart only puts off their deadlines, and changes nothing else about a project.
-
-With a record, the worker keeps a second copy of the round, which has only the changes that were saved (src/ledger.stet). That it makes this copy is only tested. Given the copy, these hold:
-
-- That copy never loses a rank or a score, and its finished projects never change. Replies and deadlines don't reach it until they're saved. Assignments and reports are taken from it.
-- Each score that's recorded is queued to be saved, unchanged. Changes count as saved only after they've been encoded, added to the record and synced.
-- A `recorded` or `already_scored` receipt goes out only if that copy has the judge's score. A `too_late` one goes out only if that copy has the project as finished, and not merely as left open when the worker stopped.
-- Once the last save is done or has failed, ending the round adds no score to that copy and closes none of its projects.
-- A record is added to or cut only after it has been read and replayed without a refusal, and a run begins only once it has been synced. The time that's worked out for resuming is no earlier than that of any write.
-
-A run never begins with less extra time than it read from its record. It has exactly the extra time that it's given, or else the most that it read. Extra time that it's given goes in its first write to the record, which is synced before the run begins (src/record.stet).
-
-That each saved change replays as it first happened is checked on every save.
-
-These hold for the worker's tasks:
-
-- A link sends an assignment only after the round has said that it's needed, which it never says for a judge who has a conflict.
-- Every score or acknowledgment that has been decoded goes to the round unchanged, as from the judge whose tablet the link was given. A score goes with the time worked out for its own datagram's arrival, and its receipt has the round's verdict.
-- Each message that can't be decoded is counted once, against its own tablet. A tablet's first 11 add one line each to the log's queue, and later ones add none. A message that can be decoded adds a line just if it's a score that was recorded. Adding a line never drops or changes one that's waiting (src/logbook.stet).
-- Deadlines are checked, and a signal shuts the round down, only at a time read from the clock, and only once every link that's being waited for has said that it has read up to that time (src/inbox.stet). While it listens, a link says so only after handling a message that arrived then, or after trying its socket since then and getting no message.
-- The judging never uses the calls that always block on a full log or output. The log's own task may, if it can't open standard error. The other calls can still block on a terminal that the worker can't open for itself (NOTES.md, rule 8).
+One more rule is checked on every save, and not proved: each change that's saved replays just as it first happened.
 
 ## What's only tested
 
-- Parsing the round file and its addresses, which files are refused, and what a refusal says. Those rules are checked at each start.
-- Reading `--extra-time` and passing it on, and that each saved change is replayed with the extra time that it was made with.
-- Encoding, sending and resending messages, and knowing which tablet a reply is from.
-- Working out when a reply arrived, even if the worker is paused as it does so.
-- That every listening link is waited for, that a socket gives its messages in order of arrival, and that a link gets no message only when none can be read.
-- Waking the timekeeper on time, and waking a link, the printer or the record's task when there's work for it.
-- Choosing the least busy reserve.
-- That the next run has what was saved: queuing reserves and finishes to be saved, the record's format, reading it back and replaying all of it.
-- Telling damage from a write that was cut short, logging the bytes that are dropped, telling one round from another, the lock, and leaving a refused record as it was.
-- What a restart logs, the time at which the clock resumes, the time that judges are given after a restart, and the order of the first reports.
-- Printing each report that the round hands out, signals and exit codes.
-- That lines stay whole when the reports and the log go to the same place.
-- What the log says, including each reserve and the totals of unreadable messages at the end, and that its waiting lines are all written.
-- That the judging goes on while nobody reads the log or the reports, or tablets flood it or are off.
+- The worker parses the round file and the options correctly, and refuses bad ones with the right message.
+- It sends and resends assignments, sends receipts, and knows which tablet a reply is from.
+- It reads every reply that arrived before a cutoff or a signal, and knows when each one arrived, even if the worker was paused.
+- It checks its deadlines on time, and chooses the least busy reserve.
+- It prints each report as one whole line, and ends with the right exit code or signal.
+- The log says what this page shows, and all of its lines are written.
+- The judging goes on while nobody reads the log or the reports, and while tablets flood the worker or are off. A stalled terminal that the worker can't open for itself can still hold it up (NOTES.md, rule 8).
+- After a crash or a power cut, the next run has all that was saved. It resumes the clock, gives the judges time and orders its first reports as described above.
+- The worker tells a damaged record from a write that was cut short, and one round's record from another's. It keeps a second worker out, and leaves a refused record as it was.
 
-The tests compare whole rounds, their logs and the refusal of shared tablets with slow models, play many tablets at once on a simulated network that loses, repeats and reorders messages, and race scores with a signal. With a record, they compare rounds that are stopped, carried on and given extra time with the slow model, and kill the worker, cut its power and fail or slow its disk while tablets reply. Scripts run the built worker with real sockets, on 3,000 projects, with unread and full pipes, with a tablet that floods it, paused at random times with hundreds of tablets on or off, and killed again and again with a record.
+The tests compare whole rounds, restarts and logs with slow, simple models. They run the worker on a simulated machine, whose network loses, repeats and reorders messages, whose disk fails or is slow, and whose power is cut. The scripts in test/ run the built worker with real sockets and up to thousands of projects, while they flood it, pause it, kill it or leave its output unread.
+
+To check all of this, run `stet prove --thorough` and then `stet test --thorough --scripts`.
