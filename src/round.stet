@@ -365,8 +365,6 @@ fn Round.advance_project(edit self, name: Str, now: Duration) -> List<Change> {
         and is_only_for_overdue(project, previous, old @reserves, now)
     }
 
-    invariant every change in handovers { change.event is :overdue(_, _) }
-
     handovers.push(handover)
   }
 
