@@ -118,23 +118,23 @@ A judge is known only by their tablet's address, and nothing is encrypted, so us
 
 The proofs cover what the worker decides, for any replies in any order, once it has read them and worked out when they arrived. They don't show that it acts on time, or that it never crashes.
 
-- **The round is the one that was written.** Once the round file has been parsed and accepted, the round has just its projects and reserves, with their judges, conflicts and time limits. No two judges have the same tablet, as defined above.
+- **The round file is taken as it was written.** Once it has been parsed and accepted, the worker holds just its projects and reserves, with their judges, conflicts and time limits. No two judges have the same tablet, as defined above, and a round never gains or loses a project or a reserve.
 - **The right three scores count.** A closed project's report has exactly three, from the earliest-assigned judges whose scores were accepted. An incomplete project's report has every score that was accepted, or with a record every one that was saved.
 - **A project closes at the right point.** It closes before its cutoff exactly when its first three judges have all scored. Once its cutoff has passed it closes if it has three scores, unless that can't be saved. Otherwise, or if the round is stopped first, it's incomplete.
 - **Each project is finished once.** It then has exactly one report, and doesn't change for the rest of the run. Stopping the round finishes every project.
-- **Late scores are accepted until the cutoff.** While a project is open, each of its judges' first score is accepted up to the cutoff, and none is accepted after it. A score goes to the project that it names, no score or rank changes later, and a receipt gives the true verdict.
+- **Late scores are accepted until the cutoff.** While a project is open, each assigned judge's first score is accepted up to the cutoff, and none is accepted after it. A score goes to the project that it names, no score or rank changes later, and a receipt gives the true verdict.
 - **Conflicts are respected.** Nobody is assigned or sent a project that they have a conflict with, and nobody judges one twice.
 - **Each overdue judge gets one reserve** when the worker checks its deadlines, unless none is eligible, the project holds three scores or its cutoff has come. The reserve is from the organizer's list, and has the next rank and the full time to answer. Nobody else is added.
 - **Extra time only moves the cutoffs of open projects.** A run has the total that it's given, or else the most that it read from its record, and never less than it read. With a record, the total is on disk before the run begins.
 - **With a record, nothing is promised before it's saved.** A `recorded` or `already_scored` receipt waits for the score to be on disk, and a `too_late` one waits for the project's finish. Assignments and reports go by what has been saved. That the worker switches this on whenever it has a record is only tested.
 - **A record is read before it's changed.** Nothing is added to it or cut from it until all that could be read from it has been replayed, and replaying loses no score or rank.
-- **Unreadable messages can't bury the log.** Each is counted against its own tablet, and only a tablet's first 11 add a line. No new line pushes out one that's waiting to be written.
+- **Unreadable messages can't bury the log.** Each is counted against its own tablet, and only a tablet's first 11 add a line as they come. No new line pushes out one that's waiting to be written.
 
 One more rule is checked on every save, and not proved: each change that's saved replays just as it first happened.
 
 ## What's only tested
 
-- The worker parses the round file and the options correctly, and refuses bad ones with the right message.
+- The worker parses the round file and the options correctly, starts the round from them, and refuses bad ones with the right message.
 - It sends and resends assignments, sends receipts, and knows which tablet a reply is from.
 - It reads every reply that arrived before a cutoff or a signal, and knows when each one arrived, even if the worker was paused.
 - It checks its deadlines on time, and chooses the least busy reserve.
